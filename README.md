@@ -1,0 +1,2 @@
+# knobs
+Turns circular drags, noisy encoder clicks and physical knob positions into parameter changes.
