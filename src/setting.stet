@@ -1,0 +1,61 @@
+// A parameter as it's declared, and as it stands now.
+
+import ./problem { Problem }
+
+// This leaves room for the arithmetic, and still allows for a radio that's tuned in hertz.
+pub const max_value = 1_000_000_000_000
+
+pub type Value = Int where -max_value <= it <= max_value
+pub type Steps = Int where 1 <= it <= 2 * max_value
+
+// A value, counted in steps from its parameter's low end.
+pub type Level = Int where 0 <= it <= 2 * max_value
+
+// Values are whole numbers in a unit of your choice, such as tenths of a decibel, so that steps are
+// exact and never drift.
+pub data Parameter {
+  name: Text,
+  low: Value = 0,
+  high: Value,
+  step: Steps = 1,
+  // The default is `low`.
+  initial: Value? = none,
+}
+
+pub type Setting {
+  pub readonly parameter: Parameter,
+  // The level of the high end.
+  pub readonly top: Steps,
+  pub readonly level: Level,
+}
+  claim @level <= @top and @parameter.low + @top * @parameter.step == @parameter.high
+
+pub fn Setting.new(take parameter: Parameter) -> Setting fails Problem {
+  claim if succeeds { identical(result.parameter, old parameter) }
+  claim if succeeds { result.value() == old (parameter.initial else parameter.low) }
+
+  span = parameter.high - parameter.low
+  if span <= 0 or span % parameter.step != 0 { fail :bad_range(parameter.name) }
+  level = parameter.level_of(parameter.initial else parameter.low)
+  Setting { top: span / parameter.step, level, parameter }
+}
+
+fn Parameter.level_of(self, value: Int) -> Level fails Problem {
+  claim succeeds == @allows(value)
+  claim if succeeds { @low + result * @step == value }
+
+  if not @low <= value <= @high or (value - @low) % @step != 0 { fail :bad_value(@name, value) }
+  (value - @low) / @step
+}
+
+pub spec fn Parameter.allows(self, value: Int) -> Bool {
+  @low <= value <= @high and (value - @low) % @step == 0
+}
+
+pub fn Setting.value(self) -> Int {
+  claim @parameter.allows(result)
+
+  @parameter.low + @level * @parameter.step
+}
+
+pub fn Setting.set(edit self, value: Int) fails Problem { @level = @parameter.level_of(value) }
