@@ -3,16 +3,26 @@
 pub type Problem =
   | duplicate_name(Text)
   | unknown_parameter(Text)
+  | unknown_knob(Text)
+  | unknown_bank(Text)
+  | no_banks
+  | assigned_twice(Text, Text)
   | bad_range(Text)
   | bad_value(Text, Int)
+  | bad_position(Text, Int)
 
 Problem is Shown {
   fn text(self) -> Text {
     match self {
       :duplicate_name(name) => "{name} is declared twice"
       :unknown_parameter(name) => "there's no parameter named {name}"
+      :unknown_knob(name) => "there's no knob named {name}"
+      :unknown_bank(name) => "there's no bank named {name}"
+      :no_banks => "a panel needs at least one bank"
+      :assigned_twice(bank, knob) => "the bank {bank} assigns {knob} twice"
       :bad_range(name) => "the high end of {name} must be one or more whole steps above its low end"
       :bad_value(name, value) => "{value} is outside the range of {name}, or between its steps"
+      :bad_position(name, position) => "{position} is outside the travel of {name}"
     }
   }
 }

@@ -59,3 +59,9 @@ pub fn Setting.value(self) -> Int {
 }
 
 pub fn Setting.set(edit self, value: Int) fails Problem { @level = @parameter.level_of(value) }
+
+pub fn Setting.move_to(edit self, level: Level) {
+  require level <= @top
+
+  @level = level
+}

@@ -1,0 +1,74 @@
+// The parameters, and the banks that say which knob controls which of them.
+
+import ./problem { Problem }
+import ./setting { Level, Parameter, Setting }
+
+// Each assignment is a knob's name and a parameter's. A knob that's left out does nothing.
+pub data Bank { name: Text, assignments: List<(Text, Text)> }
+
+pub data Change { parameter: Text, from: Int, to: Int }
+
+pub type Board {
+  pub readonly settings: Map<Text, Setting>,
+  // For each bank, this maps a knob's name to a parameter's.
+  pub readonly banks: Map<Text, Map<Text, Text>>,
+  pub readonly bank: Text,
+}
+
+pub fn Board.new(parameters: [Parameter], knobs: [Text], banks: [Bank]) -> Board fails Problem {
+  var settings = Map<Text, Setting>()
+  for parameter in parameters { declare(edit settings, parameter.name, Setting(parameter)) }
+
+  known_knobs = Set.of(knobs)
+  var declared = Map<Text, Map<Text, Text>>()
+  for bank in banks {
+    var assigned = Map<Text, Text>()
+    for (knob, parameter) in bank.assignments {
+      if not known_knobs.has(knob) { fail :unknown_knob(knob) }
+      if not settings.has(parameter) { fail :unknown_parameter(parameter) }
+      if assigned.has(knob) { fail :assigned_twice(bank.name, knob) }
+      assigned[knob] = parameter
+    }
+
+    declare(edit declared, bank.name, assigned)
+  }
+
+  first = banks.first() else fail :no_banks
+  Board { settings, banks: declared, bank: first.name }
+}
+
+pub fn declare<T: Owned>(edit declared: Map<Text, T>, name: Str, take item: T) fails Problem {
+  if declared.has(name) { fail :duplicate_name(name) }
+  declared[name] = item
+}
+
+pub fn Board.set(edit self, parameter: Str, value: Int) fails Problem {
+  edit current = @settings.get(parameter) else fail :unknown_parameter(parameter)
+  current.set(value)
+}
+
+pub fn Board.select(edit self, bank: Str) fails Problem {
+  if not @banks.has(bank) { fail :unknown_bank(bank) }
+  @bank = bank
+}
+
+// The name of the parameter that a knob controls in the current bank.
+pub fn Board.target(self, knob: Str) -> read Text? {
+  assigned = @banks.get(@bank) else panic("only a declared bank is selected")
+  assigned.get(knob)
+}
+
+pub fn Board.setting_of(self, knob: Str) -> read Setting? {
+  @settings.get(try @target(knob)) else panic("only a declared parameter is assigned")
+}
+
+// This is the only way for a knob to change a value.
+pub fn Board.apply(edit self, knob: Str, level: Level) -> Change? {
+  name = copy @target(knob) else panic("only an assigned knob asks for a level")
+  edit current = @settings.get(name) else panic("only a declared parameter is assigned")
+  if level > current.top { panic("a knob only asks for a level that its parameter has") }
+  if level == current.level { return none }
+  from = current.value()
+  current.move_to(level)
+  Change { parameter: name, from, to: current.value() }
+}

@@ -1,0 +1,9 @@
+// Maps 0..=from onto 0..=to, rounding to the nearest and a half up.
+pub fn rescale(n: Size, from: Size, to: Size) -> Size {
+  require 0 < from and n <= from
+  claim result <= to
+  claim if n == 0 { result == 0 }
+  claim if n == from { result == to }
+
+  Int((i128(n) * i128(to) + i128(from / 2)) / i128(from))
+}
