@@ -5,9 +5,11 @@ pub module
 must only panic explicitly
 
 import ./src/board { Board, declare }
+import ./src/encoder { EncoderState }
 import ./src/pot { PotState }
 import ./src/problem
 import ./src/setting
+import ./src/spin { Clicks }
 
 pub type Problem = problem.Problem
 pub type Parameter = setting.Parameter
@@ -18,12 +20,16 @@ pub type Change = board.Change
 pub type Pot = pot.Pot
 pub type Position = pot.Position
 pub type Takeover = pot.Takeover
+pub type Encoder = encoder.Encoder
+pub type Acceleration = spin.Acceleration
+
+pub const no_acceleration: spin.Acceleration = spin.no_acceleration
 
 pub data Knob { name: Text, kind: Kind }
-pub type Kind = pot(Pot)
+pub type Kind = pot(Pot) | encoder(Encoder)
 
 // What's remembered about a knob from one input to the next.
-type Control = pot(PotState)
+type Control = pot(PotState) | encoder(EncoderState)
 
 pub type Panel { board: Board, controls: Map<Text, Control> }
 
@@ -37,6 +43,15 @@ pub fn Panel.new(parameters: [Parameter], knobs: [Knob], banks: [Bank]) -> Panel
 fn Control.new(kind: Kind) -> Control {
   match kind {
     :pot(declared) => :pot(PotState(declared))
+    :encoder(declared) => :encoder(EncoderState(declared))
+  }
+}
+
+// Keeps a turn that was meant for one parameter from carrying over to the next.
+fn Control.settle(edit self) {
+  match edit self {
+    :pot(_) => {}
+    :encoder(state) => state.spin.stop()
   }
 }
 
@@ -69,13 +84,27 @@ pub fn Panel.select_bank(edit self, bank: Str) fails Problem {
   claim succeeds == @board.banks.has(bank)
   claim if succeeds { @bank() == bank } else { identical(self, old self) }
 
+  if bank == @board.bank { return }
   @board.select(bank)
+  for _, edit control in @controls { control.settle() }
 }
 
 // Takes a pot's absolute position. The first reading only says where the pot is.
 pub fn Panel.move_pot(edit self, knob: Str, position: Int) -> ignorable Change? fails Problem {
-  :pot(state) = edit @controls.get(knob) else fail :unknown_knob(knob)
+  edit control = @controls.get(knob) else fail :unknown_knob(knob)
+  :pot(state) = edit control else fail :wrong_kind(knob)
   if not 0 <= position <= state.pot.max_position { fail :bad_position(knob, position) }
   level = try state.move(position, @board.setting_of(knob))
+  @board.apply(knob, level)
+}
+
+// Takes clicks from an encoder that decodes its own signals, such as one on a MIDI controller.
+// Clockwise is positive. `at` is the time since any fixed start.
+pub fn Panel.turn(edit self, knob: Str, clicks: Int, at: Duration) -> ignorable Change?
+    fails Problem {
+  edit control = @controls.get(knob) else fail :unknown_knob(knob)
+  :encoder(state) = edit control else fail :wrong_kind(knob)
+  count = Clicks.of(clicks) else fail :too_many_clicks(knob, clicks)
+  level = state.spin.turn(count, at, try @board.setting_of(knob))
   @board.apply(knob, level)
 }

@@ -14,6 +14,7 @@ pub type Board {
   pub readonly banks: Map<Text, Map<Text, Text>>,
   pub readonly bank: Text,
 }
+  claim @banks.has(@bank)
 
 pub fn Board.new(parameters: [Parameter], knobs: [Text], banks: [Bank]) -> Board fails Problem {
   var settings = Map<Text, Setting>()
@@ -53,10 +54,7 @@ pub fn Board.select(edit self, bank: Str) fails Problem {
 }
 
 // The name of the parameter that a knob controls in the current bank.
-pub fn Board.target(self, knob: Str) -> read Text? {
-  assigned = @banks.get(@bank) else panic("only a declared bank is selected")
-  assigned.get(knob)
-}
+pub fn Board.target(self, knob: Str) -> read Text? { @banks[@bank].get(knob) }
 
 pub fn Board.setting_of(self, knob: Str) -> read Setting? {
   @settings.get(try @target(knob)) else panic("only a declared parameter is assigned")

@@ -10,6 +10,8 @@ pub type Problem =
   | bad_range(Text)
   | bad_value(Text, Int)
   | bad_position(Text, Int)
+  | too_many_clicks(Text, Int)
+  | wrong_kind(Text)
 
 Problem is Shown {
   fn text(self) -> Text {
@@ -23,6 +25,8 @@ Problem is Shown {
       :bad_range(name) => "the high end of {name} must be one or more whole steps above its low end"
       :bad_value(name, value) => "{value} is outside the range of {name}, or between its steps"
       :bad_position(name, position) => "{position} is outside the travel of {name}"
+      :too_many_clicks(name, clicks) => "{name} can't take {clicks} clicks at once"
+      :wrong_kind(name) => "{name} is a different kind of knob, and doesn't take this input"
     }
   }
 }

@@ -1,6 +1,6 @@
 // Maps 0..=from onto 0..=to, rounding to the nearest and a half up.
-pub fn rescale(n: Size, from: Size, to: Size) -> Size {
-  require 0 < from and n <= from
+pub fn rescale(n: Int, from: Int, to: Size) -> Size {
+  require 0 < from and 0 <= n <= from
   claim result <= to
   claim if n == 0 { result == 0 }
   claim if n == from { result == to }

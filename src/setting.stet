@@ -20,12 +20,17 @@ pub data Parameter {
   step: Steps = 1,
   // The default is `low`.
   initial: Value? = none,
+  // Whether `low` comes after `high`, as for a hue.
+  wraps: Bool = false,
+  // The steps in a click at full speed. The default crosses the range in about twenty clicks.
+  fastest_click: Steps? = none,
 }
 
 pub type Setting {
   pub readonly parameter: Parameter,
   // The level of the high end.
   pub readonly top: Steps,
+  pub readonly fastest_click: Steps,
   pub readonly level: Level,
 }
   claim @level <= @top and @parameter.low + @top * @parameter.step == @parameter.high
@@ -37,7 +42,9 @@ pub fn Setting.new(take parameter: Parameter) -> Setting fails Problem {
   span = parameter.high - parameter.low
   if span <= 0 or span % parameter.step != 0 { fail :bad_range(parameter.name) }
   level = parameter.level_of(parameter.initial else parameter.low)
-  Setting { top: span / parameter.step, level, parameter }
+  top = span / parameter.step
+  fastest_click = parameter.fastest_click else max(top / 20, 1)
+  Setting { top, fastest_click, level, parameter }
 }
 
 fn Parameter.level_of(self, value: Int) -> Level fails Problem {
@@ -64,4 +71,16 @@ pub fn Setting.move_to(edit self, level: Level) {
   require level <= @top
 
   @level = level
+}
+
+// Where a number of steps leads. A bounded parameter stops at its ends.
+pub fn Setting.level_after(self, steps: Int) -> Level {
+  require -(1 << 62) <= steps <= 1 << 62
+  claim result <= @top
+
+  if @parameter.wraps {
+    (@level + steps).floor_mod(@top + 1)
+  } else {
+    (@level + steps).clamp(0, @top)
+  }
 }

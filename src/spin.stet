@@ -1,0 +1,59 @@
+// Turns clicks into steps: one each while they're slow, and more as they get faster.
+
+import ./rescale { rescale }
+import ./setting { Level, Setting, Steps }
+
+// So many clicks of the largest size still fit in an Int.
+pub const max_clicks = 1_000_000
+
+// Clockwise is positive.
+pub type Clicks = Int where -max_clicks <= it <= max_clicks
+
+pub data Acceleration {
+  // A click that comes at least this long after the last is one step.
+  slow: Duration = 100ms,
+  // A click that comes within this long of the last is its parameter's `fastest_click`.
+  fast: Duration = 10ms,
+} where 0s <= fast <= slow
+
+pub const no_acceleration = Acceleration { slow: 0s, fast: 0s }
+
+pub data LastClick { at: Duration, is_clockwise: Bool }
+
+pub type Spin { pub readonly acceleration: Acceleration, pub readonly last: LastClick? = none }
+
+pub fn Spin.new(acceleration: Acceleration) -> Spin { Spin { acceleration } }
+
+// Makes the next click a slow one.
+pub fn Spin.stop(edit self) { @last = none }
+
+// Takes clicks that arrived together, and returns the level that they ask for.
+pub fn Spin.turn(edit self, clicks: Clicks, at: Duration, setting: Setting) -> Level {
+  if clicks == 0 { return setting.level }
+  pace = @fast_pace(clicks, at)
+  @last = LastClick { at, is_clockwise: clicks > 0 }
+  size = if pace is some(time) { click_size(@acceleration, time, setting.fastest_click) } else { 1 }
+  setting.level_after(clicks * size)
+}
+
+// The time that each click took, or none if they count as slow. A change of direction does, because
+// the user is correcting an overshoot. So does a clock that went back, as a device's counter may.
+fn Spin.fast_pace(self, clicks: Clicks, at: Duration) -> Duration? {
+  require clicks != 0
+
+  last = try @last
+  if last.is_clockwise != (clicks > 0) or at < last.at { return none }
+  pace = (at - last.at) / clicks.abs()
+  if pace < @acceleration.slow { pace } else { none }
+}
+
+// The curve is a square, so that a turn that's only a little brisk stays precise.
+fn click_size(acceleration: Acceleration, pace: Duration, fastest: Steps) -> Steps {
+  require pace < acceleration.slow
+  claim result <= fastest
+
+  if pace <= acceleration.fast { return fastest }
+  band = (acceleration.slow - acceleration.fast).micros()
+  haste = (acceleration.slow - pace).micros()
+  1 + rescale(haste, band, rescale(haste, band, fastest - 1))
+}
