@@ -8,6 +8,7 @@ import ./src/board { Board, declare }
 import ./src/encoder { EncoderState }
 import ./src/pot { PotState }
 import ./src/problem
+import ./src/quadrature
 import ./src/setting
 import ./src/spin { Clicks }
 
@@ -21,6 +22,8 @@ pub type Pot = pot.Pot
 pub type Position = pot.Position
 pub type Takeover = pot.Takeover
 pub type Encoder = encoder.Encoder
+pub type Detents = quadrature.Detents
+pub type Signals = quadrature.Signals
 pub type Acceleration = spin.Acceleration
 
 pub const no_acceleration: spin.Acceleration = spin.no_acceleration
@@ -98,8 +101,17 @@ pub fn Panel.move_pot(edit self, knob: Str, position: Int) -> ignorable Change? 
   @board.apply(knob, level)
 }
 
+// Takes an encoder's two signals, whenever either changes or as often as you poll them. `at` is the
+// time since any fixed start.
+pub fn Panel.feed(edit self, knob: Str, signals: Signals, at: Duration) -> ignorable Change?
+    fails Problem {
+  edit control = @controls.get(knob) else fail :unknown_knob(knob)
+  :encoder(state) = edit control else fail :wrong_kind(knob)
+  @turn(knob, state.decoder.read(signals), at)
+}
+
 // Takes clicks from an encoder that decodes its own signals, such as one on a MIDI controller.
-// Clockwise is positive. `at` is the time since any fixed start.
+// Clockwise is positive.
 pub fn Panel.turn(edit self, knob: Str, clicks: Int, at: Duration) -> ignorable Change?
     fails Problem {
   edit control = @controls.get(knob) else fail :unknown_knob(knob)
