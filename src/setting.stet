@@ -24,6 +24,8 @@ pub data Parameter {
   wraps: Bool = false,
   // The steps in a click at full speed. The default crosses the range in about twenty clicks.
   fastest_click: Steps? = none,
+  // Values that are easy to land on, such as the center of a pan control.
+  notches: List<Value> = [],
 }
 
 pub type Setting {
@@ -31,9 +33,12 @@ pub type Setting {
   // The level of the high end.
   pub readonly top: Steps,
   pub readonly fastest_click: Steps,
+  // In order, with no repeats.
+  pub readonly notches: List<Level>,
   pub readonly level: Level,
 }
   claim @level <= @top and @parameter.low + @top * @parameter.step == @parameter.high
+  claim every notch in @notches { notch <= @top }
 
 pub fn Setting.new(take parameter: Parameter) -> Setting fails Problem {
   claim if succeeds { identical(result.parameter, old parameter) }
@@ -44,7 +49,10 @@ pub fn Setting.new(take parameter: Parameter) -> Setting fails Problem {
   level = parameter.level_of(parameter.initial else parameter.low)
   top = span / parameter.step
   fastest_click = parameter.fastest_click else max(top / 20, 1)
-  Setting { top, fastest_click, level, parameter }
+  var notches = parameter.notches.map(notch => parameter.level_of(notch))
+  notches.sort()
+  notches.dedup()
+  Setting { top, fastest_click, notches, level, parameter }
 }
 
 fn Parameter.level_of(self, value: Int) -> Level fails Problem {
@@ -83,4 +91,19 @@ pub fn Setting.level_after(self, steps: Int) -> Level {
   } else {
     (@level + steps).clamp(0, @top)
   }
+}
+
+// Shortens a move so that it ends at the first notch in its way. A notch where it starts isn't one.
+pub fn Setting.stop_at_notch(self, steps: Int) -> Int {
+  require -(1 << 62) <= steps <= 1 << 62
+  claim result.sign() == steps.sign() and result.abs() <= steps.abs()
+
+  var reach = steps.abs()
+  for notch in @notches {
+    ahead = (notch - @level) * steps.sign()
+    distance = if @parameter.wraps and ahead <= 0 { ahead + @top + 1 } else { ahead }
+    if 0 < distance < reach { reach = distance }
+  }
+
+  reach * steps.sign()
 }

@@ -14,13 +14,20 @@ pub data Acceleration {
   slow: Duration = 100ms,
   // A click that comes within this long of the last is its parameter's `fastest_click`.
   fast: Duration = 10ms,
+  // After reaching a notch, fast clicks are ignored for this long, so that the hand can stop.
+  notch_hold: Duration = 250ms,
 } where 0s <= fast <= slow
 
 pub const no_acceleration = Acceleration { slow: 0s, fast: 0s }
 
 pub data LastClick { at: Duration, is_clockwise: Bool }
 
-pub type Spin { pub readonly acceleration: Acceleration, pub readonly last: LastClick? = none }
+pub type Spin {
+  pub readonly acceleration: Acceleration,
+  pub readonly last: LastClick? = none,
+  // The time of the last click that wasn't held at a notch.
+  moved_at: Duration = 0s,
+}
 
 pub fn Spin.new(acceleration: Acceleration) -> Spin { Spin { acceleration } }
 
@@ -32,8 +39,16 @@ pub fn Spin.turn(edit self, clicks: Clicks, at: Duration, setting: Setting) -> L
   if clicks == 0 { return setting.level }
   pace = @fast_pace(clicks, at)
   @last = LastClick { at, is_clockwise: clicks > 0 }
-  size = if pace is some(time) { click_size(@acceleration, time, setting.fastest_click) } else { 1 }
-  setting.level_after(clicks * size)
+  if pace is not none and @is_held(at, setting) { return setting.level }
+  @moved_at = at
+
+  fast_pace = pace else return setting.level_after(clicks)
+  steps = clicks * click_size(@acceleration, fast_pace, setting.fastest_click)
+  setting.level_after(setting.stop_at_notch(steps))
+}
+
+fn Spin.is_held(self, at: Duration, setting: Setting) -> Bool {
+  at - @moved_at < @acceleration.notch_hold and setting.notches.has(setting.level)
 }
 
 // The time that each click took, or none if they count as slow. A change of direction does, because

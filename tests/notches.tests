@@ -1,0 +1,47 @@
+import knobs { Encoder, Panel, Parameter }
+import ./helpers { one_knob }
+
+const pan = Parameter { name: "p", low: -50, high: 50, notches: [0], fastest_click: 10 }
+
+fn encoder(parameter: Parameter) -> Panel { one_knob(:encoder(Encoder {}), parameter) }
+
+// Returns the value after each of some evenly spaced clicks.
+fn spin(edit panel: Panel, clicks: Int, pace: Duration, start: Duration = 0s) -> List<Int> {
+  List.filled_by(clicks.abs(), n => {
+    panel.turn("k", clicks.sign(), start + pace * n)
+    panel.value("p")
+  })
+}
+
+test "a notch has to be one of its parameter's values" {
+  expect encoder(Parameter { ..pan, notches: [51] }) fails :bad_value("p", 51)
+}
+
+test "slow clicks pass through a notch a step at a time" {
+  var panel = encoder(Parameter { ..pan, initial: -2 })
+  expect spin(edit panel, 4, 100ms) == [-1, 0, 1, 2]
+}
+
+test "a fast turn stops at a notch, and goes on after a quarter of a second" {
+  var panel = encoder(Parameter { ..pan, initial: -14 })
+  expect spin(edit panel, 29, 10ms) == [-13, -3] + List.filled(25, 0) + [10, 20]
+}
+
+test "a slow click, or one the other way, leaves a notch that's holding" {
+  var panel = encoder(Parameter { ..pan, initial: -4 })
+  expect spin(edit panel, 3, 10ms) == [-3, 0, 0]
+  (click, at) = each((1, 120ms), (-1, 21ms))
+  expect panel.turn("k", click, at)?.to == click
+}
+
+test "a fast turn stops at the nearest notch, however they were listed" {
+  var panel = encoder(Parameter { ..pan, initial: 12, notches: [2, 30, 5, 3, 5] })
+  expect spin(edit panel, -2, 10ms) == [11, 5]
+}
+
+test "a fast turn stops at a notch beyond where its parameter wraps" {
+  hue = Parameter { name: "p", high: 359, wraps: true, notches: [2, 120], initial: 355 }
+  var panel = encoder(hue)
+  expect spin(edit panel, 2, 10ms) == [356, 2]
+  expect spin(edit panel, -2, 10ms, 1s) == [1, 344]
+}
