@@ -16,6 +16,7 @@ pub type Problem = problem.Problem
 pub type Parameter = setting.Parameter
 pub type Value = setting.Value
 pub type Steps = setting.Steps
+pub type Width = setting.Width
 pub type Bank = board.Bank
 pub type Change = board.Change
 pub type Pot = pot.Pot

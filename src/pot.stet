@@ -2,6 +2,7 @@
 
 import ./rescale { rescale }
 import ./setting { Level, Setting }
+import ./track
 
 pub type Position = Int where 0 <= it <= 0xffff_ffff
 
@@ -47,7 +48,7 @@ pub fn PotState.move(edit self, to: Position, setting: read Setting?) -> Level? 
 fn Pot.points_at(self, position: Position, setting: Setting) -> Level {
   require position <= @max_position
 
-  rescale(position, @max_position, setting.top)
+  track.level_at(setting, rescale(position, @max_position, track.last_cell(setting)))
 }
 
 // Where a parameter goes when its pot turns from pointing at one level to pointing at another.

@@ -9,6 +9,7 @@ pub type Problem =
   | assigned_twice(Text, Text)
   | bad_range(Text)
   | bad_value(Text, Int)
+  | notches_too_wide(Text)
   | bad_position(Text, Int)
   | too_many_clicks(Text, Int)
   | wrong_kind(Text)
@@ -24,6 +25,7 @@ Problem is Shown {
       :assigned_twice(bank, knob) => "the bank {bank} assigns {knob} twice"
       :bad_range(name) => "the high end of {name} must be one or more whole steps above its low end"
       :bad_value(name, value) => "{value} is outside the range of {name}, or between its steps"
+      :notches_too_wide(name) => "the notch_width of {name} adds up to more than any range can hold"
       :bad_position(name, position) => "{position} is outside the travel of {name}"
       :too_many_clicks(name, clicks) => "{name} can't take {clicks} clicks at once"
       :wrong_kind(name) => "{name} is a different kind of knob, and doesn't take this input"

@@ -7,6 +7,7 @@ pub const max_value = 1_000_000_000_000
 
 pub type Value = Int where -max_value <= it <= max_value
 pub type Steps = Int where 1 <= it <= 2 * max_value
+pub type Width = Int where 0 <= it <= 2 * max_value
 
 // A value, counted in steps from its parameter's low end.
 pub type Level = Int where 0 <= it <= 2 * max_value
@@ -26,6 +27,9 @@ pub data Parameter {
   fastest_click: Steps? = none,
   // Values that are easy to land on, such as the center of a pan control.
   notches: List<Value> = [],
+  // The extra travel that each notch takes up on a pot, in steps. The default is a 25th of the
+  // range, or less if there are more than 25 notches.
+  notch_width: Width? = none,
 }
 
 pub type Setting {
@@ -35,10 +39,12 @@ pub type Setting {
   pub readonly fastest_click: Steps,
   // In order, with no repeats.
   pub readonly notches: List<Level>,
+  pub readonly notch_width: Width,
   pub readonly level: Level,
 }
   claim @level <= @top and @parameter.low + @top * @parameter.step == @parameter.high
   claim every notch in @notches { notch <= @top }
+  claim @notches.size * @notch_width <= 2 * max_value
 
 pub fn Setting.new(take parameter: Parameter) -> Setting fails Problem {
   claim if succeeds { identical(result.parameter, old parameter) }
@@ -52,7 +58,9 @@ pub fn Setting.new(take parameter: Parameter) -> Setting fails Problem {
   var notches = parameter.notches.map(notch => parameter.level_of(notch))
   notches.sort()
   notches.dedup()
-  Setting { top, fastest_click, notches, level, parameter }
+  notch_width = parameter.notch_width else top / max(notches.size, 25)
+  if i128(notches.size) * notch_width > 2 * max_value { fail :notches_too_wide(parameter.name) }
+  Setting { top, fastest_click, notches, notch_width, level, parameter }
 }
 
 fn Parameter.level_of(self, value: Int) -> Level fails Problem {

@@ -1,4 +1,4 @@
-import knobs { Encoder, Panel, Parameter }
+import knobs { Encoder, Panel, Parameter, Pot }
 import ./helpers { one_knob }
 
 const pan = Parameter { name: "p", low: -50, high: 50, notches: [0], fastest_click: 10 }
@@ -44,4 +44,30 @@ test "a fast turn stops at a notch beyond where its parameter wraps" {
   var panel = encoder(hue)
   expect spin(edit panel, 2, 10ms) == [356, 2]
   expect spin(edit panel, -2, 10ms, 1s) == [1, 344]
+}
+
+// Returns the value at each of a pot's positions, starting from the low end.
+fn sweep(parameter: Parameter, pot: Pot) -> List<Int> {
+  var panel = one_knob(:pot(pot), parameter)
+  List.filled_by(pot.max_position + 1, position => {
+    panel.move_pot("k", position)
+    panel.value("p")
+  })
+}
+
+test "a notch takes up more of a pot's travel, and hides no value" {
+  parameter = Parameter { name: "p", high: 5, notches: [5, 0, 2], notch_width: 2 }
+  expect sweep(parameter, Pot { max_position: 11 }) == [0, 0, 0, 1, 2, 2, 2, 3, 4, 5, 5, 5]
+}
+
+test "a center notch is in the middle of a MIDI pot" {
+  expect sweep(pan, Pot {})[60..68] == [-1, 0, 0, 0, 0, 0, 0, 1]
+}
+
+test "notches can't be wider than any range" {
+  expect encoder(Parameter {
+    ..pan,
+    notches: [0, 1],
+    notch_width: 2_000_000_000_000,
+  }) fails :notches_too_wide("p")
 }

@@ -1,0 +1,55 @@
+// Lays a parameter's levels out along the travel of a knob that moves smoothly.
+//
+// The travel is a row of cells. Each level has one, and a notch has `notch_width` more. So a notch
+// is easy to land on, and unlike with snapping, the values beside it can still be reached.
+
+import ./setting { Level, Setting }
+
+pub fn last_cell(setting: Setting) -> Size {
+  setting.top + setting.notches.size * setting.notch_width
+}
+
+pub fn level_at(setting: Setting, cell: Size) -> Level {
+  require cell <= last_cell(setting)
+  claim result == squeezed(cell, setting.notches, setting.notch_width)
+  claim result <= setting.top
+
+  var level = Int(cell)
+  for at, notch in setting.notches {
+    invariant level == squeezed(cell, setting.notches[..at], setting.notch_width)
+
+    if level > notch { level = max(notch, level - setting.notch_width) }
+  }
+
+  proof squeezing_keeps_order(cell, last_cell(setting), setting.notches, setting.notch_width)
+  proof last_cell_is_top(setting.top, setting.notches, setting.notch_width, 0)
+  level
+}
+
+// Where a cell ends up once each notch's extra cells are taken out.
+pub spec fn squeezed(cell: Int, notches: [Level], width: Int) -> Int {
+  claim if width >= 0 { min(cell, 0) <= result <= cell }
+
+  notch = notches.last() else return cell
+  level = squeezed(cell, notches[..notches.size - 1], width)
+  if level > notch { max(notch, level - width) } else { level }
+}
+
+pub proof fn squeezing_keeps_order(a: Int, b: Int, notches: [Level], width: Int) {
+  require a <= b
+  claim squeezed(a, notches, width) <= squeezed(b, notches, width)
+
+  if notches.size > 0 {
+    squeezing_keeps_order(a, b, notches[..notches.size - 1], width)
+  }
+}
+
+pub proof fn last_cell_is_top(top: Int, notches: [Level], width: Int, spare: Int) {
+  require width >= 0 and spare >= 0
+  require every notch in notches { notch <= top }
+  claim squeezed(top + spare + notches.size * width, notches, width) == top + spare
+
+  if notches.size > 0 {
+    last_cell_is_top(top, notches[..notches.size - 1], width, spare + width)
+  }
+}
