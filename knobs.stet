@@ -54,7 +54,7 @@ fn Control.new(kind: Kind) -> Control {
 // Keeps a turn that was meant for one parameter from carrying over to the next.
 fn Control.settle(edit self) {
   match edit self {
-    :pot(_) => {}
+    :pot(state) => state.stop()
     :encoder(state) => state.spin.stop()
   }
 }

@@ -10,6 +10,9 @@ pub type Position = Int where 0 <= it <= 0xffff_ffff
 pub type Takeover =
   // Nothing, until it reaches or crosses the value.
   | pickup
+  // The value follows at once, and closes the gap: at half the pot's speed if the pot is coming
+  // toward it, and at twice its speed if the pot is going away.
+  | glide
   // The value leaps to where the pot points.
   | jump
 
@@ -17,7 +20,13 @@ pub data Pot {
   // Positions run from 0 up to this, which is 127 for MIDI or 1023 for a 10-bit converter.
   max_position: Position = 127,
   takeover: Takeover = :pickup,
+  // How far apart two readings can be while nobody touches the pot.
+  jitter: Position = 0,
 } where max_position > 0
+
+// Which way a pot last moved, and the level that it left its parameter at. Once something else has
+// changed that level, the pot counts as being at rest, so that jitter can't undo a preset.
+type Heading { is_clockwise: Bool, level: Level }
 
 // There's no "picked up" flag that could go stale. A pot is in step exactly when it points at the
 // value, however the value or the bank last changed.
@@ -25,24 +34,39 @@ pub type PotState {
   pub readonly pot: Pot,
   // This is none until the first reading.
   pub readonly position: Position? = none,
+  heading: Heading? = none,
 } where (position else 0) <= pot.max_position
 
 pub fn PotState.new(pot: Pot) -> PotState { PotState { pot } }
+
+// Treats the pot as being at rest.
+pub fn PotState.stop(edit self) { @heading = none }
 
 // Takes a reading, and returns the level that it asks for. A pot that has no parameter is still
 // followed, so that its position is known when it gets one.
 pub fn PotState.move(edit self, to: Position, setting: read Setting?) -> Level? {
   require to <= @pot.max_position
 
-  from = try replace(edit @position, to)
-  if from == to { return none }
+  from = @position else {
+    @position = to
+    return none
+  }
+
+  if from == to or @is_jitter(from, to, setting?.level) { return none }
+  @position = to
+
   current = try setting
-  take_over(
-    @pot.takeover,
-    current.level,
-    @pot.points_at(from, current),
-    @pot.points_at(to, current),
-  )
+  level =
+    take_over(@pot.takeover, current, @pot.points_at(from, current), @pot.points_at(to, current))
+  @heading = Heading { is_clockwise: to > from, level }
+  level
+}
+
+// A pot that's on its way keeps its full resolution, and either end can always be reached.
+fn PotState.is_jitter(self, from: Position, to: Position, level: Level?) -> Bool {
+  is_on_its_way =
+    @heading is some(heading) and heading.is_clockwise == (to > from) and level == heading.level
+  (to - from).abs() <= @pot.jitter and 0 < to < @pot.max_position and not is_on_its_way
 }
 
 fn Pot.points_at(self, position: Position, setting: Setting) -> Level {
@@ -52,11 +76,21 @@ fn Pot.points_at(self, position: Position, setting: Setting) -> Level {
 }
 
 // Where a parameter goes when its pot turns from pointing at one level to pointing at another.
-fn take_over(takeover: Takeover, level: Level, from: Level, to: Level) -> Level {
+fn take_over(takeover: Takeover, setting: Setting, from: Level, to: Level) -> Level {
+  level = setting.level
   if min(from, to) <= level <= max(from, to) { return to }
 
   match takeover {
     :pickup => level
+    :glide => glide(level, from, to, setting.top)
     :jump => to
   }
+}
+
+fn glide(level: Level, from: Level, to: Level, top: Level) -> Level {
+  is_approaching = (to > from) == (level > from)
+
+  // Halving each level, and not their difference, lets the smallest turns add up.
+  if is_approaching { return (level + to / 2 - from / 2).clamp(0, top) }
+  (level + 2 * (to - from)).clamp(min(level, to), max(level, to))
 }

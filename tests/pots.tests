@@ -65,3 +65,46 @@ test "a position that the pot doesn't have is refused, and isn't remembered" {
   expect panel.move_pot("other", 1) fails :unknown_knob("other")
   expect follow(edit panel, [1]) == [80]
 }
+
+test "in glide mode the value moves at half speed until the pot meets it" {
+  var panel = fader(:glide)
+  expect follow(edit panel, [60, 61, 62, 63, 64, 80, 95, 96]) == [80, 80, 81, 81, 82, 90, 95, 96]
+}
+
+test "in glide mode the value chases a pot that's going away, and doesn't overtake it" {
+  var panel = fader(:glide)
+  expect follow(edit panel, [70, 69, 65, 50, 49]) == [80, 78, 70, 50, 49]
+}
+
+test "in glide mode the value waits at its end for the pot" {
+  var panel = fader(:glide)
+  expect follow(edit panel, [0, 60, 99, 100, 90]) == [80, 100, 100, 100, 90]
+}
+
+fn noisy_fader(takeover: Takeover) -> Panel {
+  one_knob(:pot(Pot { max_position: 100, takeover, jitter: 2 }))
+}
+
+test "jitter is ignored, but a steady turn keeps every position" {
+  var panel = noisy_fader(:pickup)
+  expect follow(edit panel, [80, 81, 79, 82, 78]) == [80, 80, 80, 80, 80]
+  expect follow(edit panel, [83, 84, 82, 85, 83, 82, 81]) == [83, 84, 84, 85, 85, 82, 81]
+}
+
+test "jitter doesn't undo a preset, or change a value after a bank switch" {
+  var panel = noisy_fader(each(:jump, :glide))
+  expect follow(edit panel, [80, 50]) == [80, 50]
+  panel.set("p", 10)
+  expect follow(edit panel, [49, 48]) == [10, 10]
+
+  panel.set("p", 50)
+  panel.select_bank("idle")
+  panel.select_bank("main")
+  expect follow(edit panel, [49, 48]) == [50, 50]
+}
+
+test "a noisy pot still reaches its end" {
+  var panel = noisy_fader(:pickup)
+  panel.set("p", 99)
+  expect follow(edit panel, [99, 100, 99, 98]) == [99, 100, 100, 100]
+}
