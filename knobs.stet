@@ -5,12 +5,14 @@ pub module
 must only panic explicitly
 
 import ./src/board { Board, declare }
+import ./src/drag { angle_of }
 import ./src/encoder { EncoderState }
 import ./src/pot { PotState }
 import ./src/problem
 import ./src/quadrature
 import ./src/setting
 import ./src/spin { Clicks }
+import ./src/wheel { WheelState }
 
 pub type Problem = problem.Problem
 pub type Parameter = setting.Parameter
@@ -26,14 +28,16 @@ pub type Encoder = encoder.Encoder
 pub type Detents = quadrature.Detents
 pub type Signals = quadrature.Signals
 pub type Acceleration = spin.Acceleration
+pub type Wheel = wheel.Wheel
+pub type Leap = drag.Leap
 
 pub const no_acceleration: spin.Acceleration = spin.no_acceleration
 
 pub data Knob { name: Text, kind: Kind }
-pub type Kind = pot(Pot) | encoder(Encoder)
+pub type Kind = pot(Pot) | encoder(Encoder) | wheel(Wheel)
 
 // What's remembered about a knob from one input to the next.
-type Control = pot(PotState) | encoder(EncoderState)
+type Control = pot(PotState) | encoder(EncoderState) | wheel(WheelState)
 
 pub type Panel { board: Board, controls: Map<Text, Control> }
 
@@ -48,6 +52,7 @@ fn Control.new(kind: Kind) -> Control {
   match kind {
     :pot(declared) => :pot(PotState(declared))
     :encoder(declared) => :encoder(EncoderState(declared))
+    :wheel(declared) => :wheel(WheelState(declared))
   }
 }
 
@@ -56,6 +61,7 @@ fn Control.settle(edit self) {
   match edit self {
     :pot(state) => state.stop()
     :encoder(state) => state.spin.stop()
+    :wheel(state) => state.release()
   }
 }
 
@@ -120,4 +126,25 @@ pub fn Panel.turn(edit self, knob: Str, clicks: Int, at: Duration) -> ignorable 
   count = Clicks.of(clicks) else fail :too_many_clicks(knob, clicks)
   level = state.spin.turn(count, at, try @board.setting_of(knob))
   @board.apply(knob, level)
+}
+
+// Takes the angle of a pointer that's dragging a knob, in degrees clockwise from any fixed
+// direction. The first angle of a drag only says where it starts.
+pub fn Panel.drag(edit self, knob: Str, degrees: F64, at: Duration) -> ignorable Change?
+    fails Problem {
+  edit control = @controls.get(knob) else fail :unknown_knob(knob)
+  angle = angle_of(degrees) else fail :bad_angle(knob)
+  level = match edit control {
+    :wheel(state) => state.move(angle, at, try @board.setting_of(knob))
+    :pot(_) | :encoder(_) => fail :wrong_kind(knob)
+  }
+
+  @board.apply(knob, level)
+}
+
+// Ends a drag, so that the next can start anywhere.
+pub fn Panel.release(edit self, knob: Str) fails Problem {
+  edit control = @controls.get(knob) else fail :unknown_knob(knob)
+  if control is :pot(_) | :encoder(_) { fail :wrong_kind(knob) }
+  control.settle()
 }

@@ -11,6 +11,7 @@ pub type Problem =
   | bad_value(Text, Int)
   | notches_too_wide(Text)
   | bad_position(Text, Int)
+  | bad_angle(Text)
   | too_many_clicks(Text, Int)
   | wrong_kind(Text)
 
@@ -27,6 +28,7 @@ Problem is Shown {
       :bad_value(name, value) => "{value} is outside the range of {name}, or between its steps"
       :notches_too_wide(name) => "the notch_width of {name} adds up to more than any range can hold"
       :bad_position(name, position) => "{position} is outside the travel of {name}"
+      :bad_angle(name) => "the angle for {name} isn't a finite number"
       :too_many_clicks(name, clicks) => "{name} can't take {clicks} clicks at once"
       :wrong_kind(name) => "{name} is a different kind of knob, and doesn't take this input"
     }

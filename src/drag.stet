@@ -1,0 +1,36 @@
+// Follows a pointer that circles a knob. Only the change in its angle is used, so it doesn't matter
+// where a drag starts, and there's no seam at which a value could leap from one end to the other.
+
+// Angles are in thousandths of a degree, so that many small moves add up exactly.
+pub const degree = 1000
+pub const full_turn = 360 * degree
+
+pub type Angle = Int where 0 <= it < full_turn
+
+// A change of angle. Clockwise is positive.
+pub type Swing = Int where -full_turn / 2 < it < full_turn / 2
+
+// In degrees. Half a turn isn't allowed, since it has no direction.
+pub type Leap = Int where 1 <= it < 180
+
+pub const default_max_leap = 120
+
+// Returns none for an infinity or a NaN.
+pub fn angle_of(degrees: F64) -> Angle? {
+  rounded = try (degrees.floor_mod(360.0) * F64(degree)).round().to_int(0, full_turn)
+  rounded % full_turn
+}
+
+pub type Drag { max_leap: Leap, angle: Angle? = none }
+
+pub fn Drag.new(max_leap: Leap) -> Drag { Drag { max_leap } }
+
+pub fn Drag.release(edit self) { @angle = none }
+
+// Returns how far the pointer went, the short way round. A larger leap than `max_leap` means that
+// it cut across the center, which isn't a turn.
+pub fn Drag.move(edit self, to: Angle) -> Swing {
+  from = replace(edit @angle, to) else return 0
+  swing = (to - from + full_turn / 2).floor_mod(full_turn) - full_turn / 2
+  if swing.abs() > @max_leap * degree { 0 } else { swing }
+}
