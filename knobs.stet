@@ -5,6 +5,7 @@ pub module
 must only panic explicitly
 
 import ./src/board { Board, declare }
+import ./src/dial { DialState }
 import ./src/drag { angle_of }
 import ./src/encoder { EncoderState }
 import ./src/pot { PotState }
@@ -29,15 +30,17 @@ pub type Detents = quadrature.Detents
 pub type Signals = quadrature.Signals
 pub type Acceleration = spin.Acceleration
 pub type Wheel = wheel.Wheel
+pub type Dial = dial.Dial
+pub type Sweep = dial.Sweep
 pub type Leap = drag.Leap
 
 pub const no_acceleration: spin.Acceleration = spin.no_acceleration
 
 pub data Knob { name: Text, kind: Kind }
-pub type Kind = pot(Pot) | encoder(Encoder) | wheel(Wheel)
+pub type Kind = pot(Pot) | encoder(Encoder) | wheel(Wheel) | dial(Dial)
 
 // What's remembered about a knob from one input to the next.
-type Control = pot(PotState) | encoder(EncoderState) | wheel(WheelState)
+type Control = pot(PotState) | encoder(EncoderState) | wheel(WheelState) | dial(DialState)
 
 pub type Panel { board: Board, controls: Map<Text, Control> }
 
@@ -53,6 +56,7 @@ fn Control.new(kind: Kind) -> Control {
     :pot(declared) => :pot(PotState(declared))
     :encoder(declared) => :encoder(EncoderState(declared))
     :wheel(declared) => :wheel(WheelState(declared))
+    :dial(declared) => :dial(DialState(declared))
   }
 }
 
@@ -62,6 +66,7 @@ fn Control.settle(edit self) {
     :pot(state) => state.stop()
     :encoder(state) => state.spin.stop()
     :wheel(state) => state.release()
+    :dial(state) => state.release()
   }
 }
 
@@ -136,6 +141,7 @@ pub fn Panel.drag(edit self, knob: Str, degrees: F64, at: Duration) -> ignorable
   angle = angle_of(degrees) else fail :bad_angle(knob)
   level = match edit control {
     :wheel(state) => state.move(angle, at, try @board.setting_of(knob))
+    :dial(state) => state.move(angle, try @board.setting_of(knob))
     :pot(_) | :encoder(_) => fail :wrong_kind(knob)
   }
 

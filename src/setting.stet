@@ -27,8 +27,8 @@ pub data Parameter {
   fastest_click: Steps? = none,
   // Values that are easy to land on, such as the center of a pan control.
   notches: List<Value> = [],
-  // The extra travel that each notch takes up on a pot, in steps. The default is a 25th of the
-  // range, or less if there are more than 25 notches.
+  // The extra travel that each notch takes up on a pot or a dial, in steps. The default is a 25th
+  // of the range, or less if there are more than 25 notches.
   notch_width: Width? = none,
 }
 

@@ -26,6 +26,27 @@ pub fn level_at(setting: Setting, cell: Size) -> Level {
   level
 }
 
+// The middle cell of the current level.
+pub fn cell_of(setting: Setting) -> Size {
+  claim result <= last_cell(setting) and level_at(setting, result) == setting.level
+
+  var cell = Int(setting.level)
+  for at, notch in reverse setting.notches {
+    invariant 0 <= cell <= setting.level + (setting.notches.size - at) * setting.notch_width
+    invariant stretched(cell, setting.notches[..at], setting.notch_width)
+      == stretched(setting.level, setting.notches, setting.notch_width)
+
+    if cell > notch {
+      cell += setting.notch_width
+    } else if cell == notch {
+      cell += setting.notch_width / 2
+    }
+  }
+
+  proof squeezing_undoes_stretching(setting.level, setting.notches, setting.notch_width)
+  cell
+}
+
 // Where a cell ends up once each notch's extra cells are taken out.
 pub spec fn squeezed(cell: Int, notches: [Level], width: Int) -> Int {
   claim if width >= 0 { min(cell, 0) <= result <= cell }
@@ -33,6 +54,25 @@ pub spec fn squeezed(cell: Int, notches: [Level], width: Int) -> Int {
   notch = notches.last() else return cell
   level = squeezed(cell, notches[..notches.size - 1], width)
   if level > notch { max(notch, level - width) } else { level }
+}
+
+// Where a level ends up once each notch's extra cells are put in.
+spec fn stretched(level: Int, notches: [Level], width: Int) -> Int {
+  notch = notches.last() else return level
+  stretched(past_notch(level, notch, width), notches[..notches.size - 1], width)
+}
+
+spec fn past_notch(level: Int, notch: Int, width: Int) -> Int {
+  if level > notch { level + width } else if level == notch { level + width / 2 } else { level }
+}
+
+proof fn squeezing_undoes_stretching(level: Int, notches: [Level], width: Int) {
+  require width >= 0
+  claim squeezed(stretched(level, notches, width), notches, width) == level
+
+  if notches.last() is some(notch) {
+    squeezing_undoes_stretching(past_notch(level, notch, width), notches[..notches.size - 1], width)
+  }
 }
 
 pub proof fn squeezing_keeps_order(a: Int, b: Int, notches: [Level], width: Int) {
@@ -44,7 +84,7 @@ pub proof fn squeezing_keeps_order(a: Int, b: Int, notches: [Level], width: Int)
   }
 }
 
-pub proof fn last_cell_is_top(top: Int, notches: [Level], width: Int, spare: Int) {
+proof fn last_cell_is_top(top: Int, notches: [Level], width: Int, spare: Int) {
   require width >= 0 and spare >= 0
   require every notch in notches { notch <= top }
   claim squeezed(top + spare + notches.size * width, notches, width) == top + spare

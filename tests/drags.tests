@@ -1,4 +1,4 @@
-import knobs { Panel, Parameter, Pot, Wheel }
+import knobs { Dial, Panel, Parameter, Pot, Wheel }
 import ./helpers { one_knob, percent }
 
 // Returns the value after each of some evenly spaced angles.
@@ -67,4 +67,53 @@ test "a pot can't be dragged" {
   var panel = one_knob(:pot(Pot {}))
   expect panel.drag("k", 0.0, 0s) fails :wrong_kind("k")
   expect panel.release("k") fails :wrong_kind("k")
+}
+
+fn dial(parameter: Parameter) -> Panel { one_knob(:dial(Dial {}), parameter) }
+
+test "three quarters of a turn cover a dial's range, at any speed" {
+  var panel = dial(Parameter { ..percent, initial: 0 })
+  expect follow(edit panel, [300.0, 327.0, 75.0, 190.0, 210.0], each(1ms, 1s))
+    == [0, 10, 50, 93, 100]
+}
+
+test "moves that are far smaller than a step add up on a dial, without drift" {
+  var panel = dial(percent)
+  there = List.filled_by(2701, n => F64(n) / 100.0)
+  expect follow(edit panel, there).last() == 90
+  expect follow(edit panel, there.reversed()).last() == 80
+}
+
+test "circling past an end stays there, and turning back leaves it at once" {
+  var panel = each(dial(percent), wheel())
+  (direction, end) = each((1.0, 100), (-1.0, 0))
+  values = follow(edit panel, List.filled_by(101, n => direction * F64(n * 30)))
+  expect (if end == 0 { values.reversed() } else { values }).is_sorted() and values.last() == end
+  expect panel.drag("k", direction * 2985.0, 200s) is some(change) and (change.to - end).abs() <= 6
+}
+
+test "a parameter that wraps follows a dial round and round" {
+  var panel = dial(Parameter { name: "p", high: 359, wraps: true, initial: 350 })
+  expect follow(edit panel, [0.0, 9.0, 9.6, 20.0, 140.0, 260.0, 0.0, 270.0])
+    == [350, 359, 0, 10, 130, 250, 350, 260]
+}
+
+test "a drag goes on from a value that was set in the middle of it" {
+  var panel = dial(percent)
+  expect follow(edit panel, [0.0, 27.0]) == [80, 90]
+  panel.set("p", 20)
+  expect follow(edit panel, [27.0, 54.0]) == [20, 30]
+}
+
+test "a notch holds a dial for its width, and a drag that starts there starts in its middle" {
+  parameter = Parameter { name: "p", low: -5, high: 5, initial: 0, notches: [0], notch_width: 4 }
+  var panel = one_knob(:dial(Dial { sweep: 140 }), parameter)
+  expect follow(edit panel, [0.0, 24.0, 26.0, -24.0, -26.0, -70.0]) == [0, 0, 1, 0, -1, -5]
+}
+
+test "a dial covers the widest parameter" {
+  widest = Parameter { name: "p", low: -1_000_000_000_000, high: 1_000_000_000_000, notches: [0] }
+  var panel = dial(widest)
+  expect follow(edit panel, [0.0, 90.0, 135.0, 180.0, 270.0])
+    == [widest.low, -306_666_666_667, 0, 306_666_666_667, widest.high]
 }

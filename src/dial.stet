@@ -1,0 +1,73 @@
+// An on-screen knob whose value follows a circular drag, at any speed.
+
+import ./drag { Angle, Drag, Leap, Swing, default_max_leap, degree }
+import ./setting { Level, Setting }
+import ./track
+
+pub type Sweep = Int where 1 <= it <= 1_000_000
+
+pub data Dial {
+  // The degrees of drag that cover a parameter's range. The default is 270, or a whole turn for a
+  // parameter that wraps.
+  sweep: Sweep? = none,
+  // An angle that's more degrees than this from the last doesn't turn the dial.
+  max_leap: Leap = default_max_leap,
+}
+
+pub type DialState {
+  dial: Dial,
+  drag: Drag,
+  // Where the drag has got to along the track. A cell is as many of these units as the sweep has
+  // thousandths of a degree, so nothing is rounded as moves add up.
+  place: i128? = none,
+}
+
+pub fn DialState.new(dial: Dial) -> DialState { DialState { dial, drag: Drag(dial.max_leap) } }
+
+pub fn DialState.release(edit self) { self = DialState(@dial) }
+
+// Takes the pointer's angle, and returns the level that it asks for.
+pub fn DialState.move(edit self, to: Angle, setting: Setting) -> Level {
+  sweep = @dial.sweep else if setting.parameter.wraps { 360 } else { 270 }
+  ruler = Ruler { setting, cell_size: sweep * degree }
+  place = ruler.slide(ruler.resume(@place), @drag.move(to))
+  @place = place
+  ruler.level_at(place)
+}
+
+// Measures places along a parameter's track. A cell's center is at a multiple of `cell_size`.
+type Ruler { setting: read Setting, cell_size: Int where 1 <= it <= 1_000_000 * degree }
+
+// A track that wraps has one more gap between cells, from its last to its first.
+fn Ruler.gaps(self) -> Size {
+  track.last_cell(@setting) + if @setting.parameter.wraps { 1 } else { 0 }
+}
+
+fn Ruler.end(self) -> i128 { i128(@gaps()) * @cell_size }
+
+fn Ruler.level_at(self, place: i128) -> Level {
+  require 0 <= place <= @end()
+
+  cell = Int((place + @cell_size / 2) / @cell_size)
+  track.level_at(@setting, if cell > track.last_cell(@setting) { 0 } else { cell })
+}
+
+// A drag goes on from its last place, unless something else has changed the value since.
+fn Ruler.resume(self, last: i128?) -> i128 {
+  claim 0 <= result <= @end() and @level_at(result) == @setting.level
+
+  if last is some(place) and 0 <= place <= @end() and @level_at(place) == @setting.level {
+    return place
+  }
+
+  i128(track.cell_of(@setting)) * @cell_size
+}
+
+// What's turned past a bounded end is forgotten, so turning back has an effect at once.
+fn Ruler.slide(self, from: i128, swing: Swing) -> i128 {
+  require 0 <= from <= @end()
+  claim 0 <= result <= @end()
+
+  to = from + i128(swing) * @gaps()
+  if @setting.parameter.wraps { (to % @end() + @end()) % @end() } else { min(max(to, 0), @end()) }
+}
