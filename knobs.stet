@@ -8,6 +8,7 @@ import ./src/board { Board, declare }
 import ./src/dial { DialState }
 import ./src/drag { angle_of }
 import ./src/encoder { EncoderState }
+import ./src/indicator { indicator_for }
 import ./src/pot { PotState }
 import ./src/problem
 import ./src/quadrature
@@ -20,6 +21,9 @@ pub type Parameter = setting.Parameter
 pub type Value = setting.Value
 pub type Steps = setting.Steps
 pub type Width = setting.Width
+pub type Ring = setting.Ring
+pub type Indicator = indicator.Indicator
+pub type Hint = indicator.Hint
 pub type Bank = board.Bank
 pub type Change = board.Change
 pub type Pot = pot.Pot
@@ -102,6 +106,15 @@ pub fn Panel.select_bank(edit self, bank: Str) fails Problem {
   if bank == @board.bank { return }
   @board.select(bank)
   for _, edit control in @controls { control.settle() }
+}
+
+// What to show for a knob that has a ring of so many lights, or none if the current bank gives it
+// no parameter.
+pub fn Panel.show(self, knob: Str, lights: Size = 0) -> Indicator? fails Problem {
+  control = @controls.get(knob) else fail :unknown_knob(knob)
+  current = try @board.setting_of(knob)
+  aim = if control is :pot(state) { state.aim(current) } else { some(current.level) }
+  indicator_for(current, aim, lights)
 }
 
 // Takes a pot's absolute position. The first reading only says where the pot is.

@@ -69,6 +69,9 @@ fn PotState.is_jitter(self, from: Position, to: Position, level: Level?) -> Bool
   (to - from).abs() <= @pot.jitter and 0 < to < @pot.max_position and not is_on_its_way
 }
 
+// The level that the pot points at, or none before its first reading.
+pub fn PotState.aim(self, setting: Setting) -> Level? { @pot.points_at(try @position, setting) }
+
 fn Pot.points_at(self, position: Position, setting: Setting) -> Level {
   require position <= @max_position
 

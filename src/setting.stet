@@ -12,6 +12,15 @@ pub type Width = Int where 0 <= it <= 2 * max_value
 // A value, counted in steps from its parameter's low end.
 pub type Level = Int where 0 <= it <= 2 * max_value
 
+// How a ring of lights shows a value.
+pub type Ring =
+  // One light.
+  | dot
+  // Every light from the low end to the value.
+  | bar
+  // Every light between the value and this one, such as the center of a pan control.
+  | bar_from(Value)
+
 // Values are whole numbers in a unit of your choice, such as tenths of a decibel, so that steps are
 // exact and never drift.
 pub data Parameter {
@@ -30,6 +39,7 @@ pub data Parameter {
   // The extra travel that each notch takes up on a pot or a dial, in steps. The default is a 25th
   // of the range, or less if there are more than 25 notches.
   notch_width: Width? = none,
+  ring: Ring = :bar,
 }
 
 pub type Setting {
@@ -40,10 +50,13 @@ pub type Setting {
   // In order, with no repeats.
   pub readonly notches: List<Level>,
   pub readonly notch_width: Width,
+  // Where the ring's bar starts, or none for a dot.
+  pub readonly bar_base: Level?,
   pub readonly level: Level,
 }
   claim @level <= @top and @parameter.low + @top * @parameter.step == @parameter.high
   claim every notch in @notches { notch <= @top }
+  claim (@bar_base else 0) <= @top
   claim @notches.size * @notch_width <= 2 * max_value
 
 pub fn Setting.new(take parameter: Parameter) -> Setting fails Problem {
@@ -60,7 +73,14 @@ pub fn Setting.new(take parameter: Parameter) -> Setting fails Problem {
   notches.dedup()
   notch_width = parameter.notch_width else top / max(notches.size, 25)
   if i128(notches.size) * notch_width > 2 * max_value { fail :notches_too_wide(parameter.name) }
-  Setting { top, fastest_click, notches, notch_width, level, parameter }
+
+  bar_base: Level? = match parameter.ring {
+    :dot => none
+    :bar => 0
+    :bar_from(value) => parameter.level_of(value)
+  }
+
+  Setting { top, fastest_click, notches, notch_width, bar_base, level, parameter }
 }
 
 fn Parameter.level_of(self, value: Int) -> Level fails Problem {

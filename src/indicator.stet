@@ -1,0 +1,60 @@
+// What to show on or beside a knob.
+
+import ./rescale { rescale }
+import ./setting { Level, Setting }
+
+// Which way to turn a knob so that it points at its parameter's value.
+pub type Hint =
+  | in_step
+  | turn_clockwise
+  | turn_counterclockwise
+  // The pot hasn't reported its position yet.
+  | unknown
+
+pub data Indicator {
+  parameter: Text,
+  value: Int,
+  // The value's place in its range, from 0 to 1.
+  fraction: F64,
+  // Where the knob itself points, on the same scale, for drawing a marker.
+  knob_fraction: F64?,
+  hint: Hint,
+  is_on_notch: Bool,
+  // Which lights are on, going clockwise from the low end.
+  ring: List<Bool>,
+}
+
+// `aim` is the level that the knob points at, if that's known.
+pub fn indicator_for(setting: Setting, aim: Level?, lights: Size) -> Indicator {
+  Indicator {
+    parameter: setting.parameter.name,
+    value: setting.value(),
+    fraction: F64(setting.level) / F64(setting.top),
+    knob_fraction: aim.map(level => F64(level) / F64(setting.top)),
+    hint: hint_for(setting.level, aim),
+    is_on_notch: setting.notches.has(setting.level),
+    ring: ring(setting, lights),
+  }
+}
+
+fn hint_for(level: Level, aim: Level?) -> Hint {
+  pointed = aim else return :unknown
+  if pointed == level { return :in_step }
+  if pointed < level { :turn_clockwise } else { :turn_counterclockwise }
+}
+
+fn ring(setting: Setting, lights: Size) -> List<Bool> {
+  if lights == 0 { return [] }
+  tip = light_at(setting, setting.level, lights)
+  base = light_at(setting, setting.bar_base else setting.level, lights)
+  List.filled_by(lights, light => min(base, tip) <= light <= max(base, tip))
+}
+
+fn light_at(setting: Setting, level: Level, lights: Size) -> Size {
+  require level <= setting.top and lights > 0
+  claim result < lights
+
+  // A parameter that wraps goes round a closed ring, where each light has an equal share.
+  if setting.parameter.wraps { return Int(i128(level) * lights / (setting.top + 1)) }
+  rescale(level, setting.top, lights - 1)
+}
