@@ -9,9 +9,10 @@ import ./src/dial { DialState }
 import ./src/drag { angle_of }
 import ./src/encoder { EncoderState }
 import ./src/indicator { indicator_for }
-import ./src/pot { PotState }
+import ./src/pot { PotState, points_at }
 import ./src/problem
 import ./src/quadrature
+import ./src/rules
 import ./src/setting
 import ./src/spin { Clicks }
 import ./src/wheel { WheelState }
@@ -74,6 +75,15 @@ fn Control.settle(edit self) {
   }
 }
 
+// The last angle of the drag that's under way, if any.
+spec fn Control.angle(self) -> drag.Angle? {
+  match self {
+    :wheel(state) => state.drag.angle
+    :dial(state) => state.drag.angle
+    :pot(_) | :encoder(_) => none
+  }
+}
+
 pub fn Panel.value(self, parameter: Str) -> Int fails Problem {
   claim succeeds == @board.settings.has(parameter)
   claim if succeeds { @board.settings[parameter].parameter.allows(result) }
@@ -119,6 +129,33 @@ pub fn Panel.show(self, knob: Str, lights: Size = 0) -> Indicator? fails Problem
 
 // Takes a pot's absolute position. The first reading only says where the pot is.
 pub fn Panel.move_pot(edit self, knob: Str, position: Int) -> ignorable Change? fails Problem {
+  claim if succeeds {
+    rules.is_only_change(old @board, @board, knob, result)
+  } else {
+    identical(self, old self)
+  }
+
+  claim succeeds
+    == (old @controls.get(knob) is some(:pot(was)) and 0 <= position <= was.pot.max_position)
+
+  // In pickup mode, a knob does nothing until it reaches or crosses the value. Then it takes over.
+  claim if succeeds
+      and old @controls.get(knob) is some(:pot(was))
+      and (old @board).setting_of(knob) is some(current) {
+    if not rules.reaches(was, position, current) {
+      if was.pot.takeover is :pickup { result is none }
+    } else if was.position is some(from) and (position - from).abs() > was.pot.jitter {
+      @board.setting_of(knob)?.level == points_at(was.pot, position, current)
+    }
+  }
+
+  // Unless it's told to jump, a value never moves against the hand that turns it.
+  claim if succeeds
+      and old @controls.get(knob) is some(:pot(was))
+      and was.pot.takeover is not :jump {
+    rules.goes_with(position - (was.position else position), result)
+  }
+
   edit control = @controls.get(knob) else fail :unknown_knob(knob)
   :pot(state) = edit control else fail :wrong_kind(knob)
   if not 0 <= position <= state.pot.max_position { fail :bad_position(knob, position) }
@@ -130,6 +167,12 @@ pub fn Panel.move_pot(edit self, knob: Str, position: Int) -> ignorable Change? 
 // time since any fixed start.
 pub fn Panel.feed(edit self, knob: Str, signals: Signals, at: Duration) -> ignorable Change?
     fails Problem {
+  claim if succeeds {
+    rules.is_only_change(old @board, @board, knob, result)
+  } else {
+    identical(self, old self)
+  }
+
   edit control = @controls.get(knob) else fail :unknown_knob(knob)
   :encoder(state) = edit control else fail :wrong_kind(knob)
   @turn(knob, state.decoder.read(signals), at)
@@ -139,6 +182,30 @@ pub fn Panel.feed(edit self, knob: Str, signals: Signals, at: Duration) -> ignor
 // Clockwise is positive.
 pub fn Panel.turn(edit self, knob: Str, clicks: Int, at: Duration) -> ignorable Change?
     fails Problem {
+  claim if succeeds {
+    rules.is_only_change(old @board, @board, knob, result)
+  } else {
+    identical(self, old self)
+  }
+
+  claim succeeds
+    == (old @controls.get(knob) is some(:encoder(_)) and -1_000_000 <= clicks <= 1_000_000)
+
+  // One slow click is exactly one step.
+  claim if clicks is -1 | 1
+      and old @controls.get(knob) is some(:encoder(was))
+      and rules.is_slow(was.spin, at)
+      and (old @board).setting_of(knob) is some(current) {
+    @board.setting_of(knob)?.value() == rules.next_value(current, clicks)
+  }
+
+  // However fast it's turned, a bounded parameter never wraps.
+  claim if succeeds
+      and (old @board).setting_of(knob) is some(current)
+      and not current.parameter.wraps {
+    rules.goes_with(clicks, result)
+  }
+
   edit control = @controls.get(knob) else fail :unknown_knob(knob)
   :encoder(state) = edit control else fail :wrong_kind(knob)
   count = Clicks.of(clicks) else fail :too_many_clicks(knob, clicks)
@@ -150,6 +217,20 @@ pub fn Panel.turn(edit self, knob: Str, clicks: Int, at: Duration) -> ignorable 
 // direction. The first angle of a drag only says where it starts.
 pub fn Panel.drag(edit self, knob: Str, degrees: F64, at: Duration) -> ignorable Change?
     fails Problem {
+  claim if succeeds {
+    rules.is_only_change(old @board, @board, knob, result)
+  } else {
+    identical(self, old self)
+  }
+
+  // Circling past the end never wraps a bounded parameter to its other extreme.
+  claim if succeeds
+      and (old @board).setting_of(knob) is some(current)
+      and not current.parameter.wraps {
+    angle_of(degrees) is some(to)
+      and rules.goes_with(drag.short_way((old @controls)[knob].angle(), to), result)
+  }
+
   edit control = @controls.get(knob) else fail :unknown_knob(knob)
   angle = angle_of(degrees) else fail :bad_angle(knob)
   level = match edit control {

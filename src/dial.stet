@@ -1,6 +1,6 @@
 // An on-screen knob whose value follows a circular drag, at any speed.
 
-import ./drag { Angle, Drag, Leap, Swing, default_max_leap, degree }
+import ./drag { Angle, Drag, Leap, Swing, default_max_leap, degree, short_way }
 import ./setting { Level, Setting }
 import ./track
 
@@ -16,7 +16,7 @@ pub data Dial {
 
 pub type DialState {
   dial: Dial,
-  drag: Drag,
+  pub readonly drag: Drag,
   // Where the drag has got to along the track. A cell is as many of these units as the sweep has
   // thousandths of a degree, so nothing is rounded as moves add up.
   place: i128? = none,
@@ -28,9 +28,16 @@ pub fn DialState.release(edit self) { self = DialState(@dial) }
 
 // Takes the pointer's angle, and returns the level that it asks for.
 pub fn DialState.move(edit self, to: Angle, setting: Setting) -> Level {
+  claim if not setting.parameter.wraps { setting.goes_with(short_way(old @drag.angle, to), result) }
+
   sweep = @dial.sweep else if setting.parameter.wraps { 360 } else { 270 }
   ruler = Ruler { setting, cell_size: sweep * degree }
-  place = ruler.slide(ruler.resume(@place), @drag.move(to))
+  from = ruler.resume(@place)
+  place = ruler.slide(from, @drag.move(to))
+  proof if not setting.parameter.wraps {
+    places_keep_order(ruler, min(from, place), max(from, place))
+  }
+
   @place = place
   ruler.level_at(place)
 }
@@ -45,10 +52,17 @@ fn Ruler.gaps(self) -> Size {
 
 fn Ruler.end(self) -> i128 { i128(@gaps()) * @cell_size }
 
+fn Ruler.cell_at(self, place: i128) -> Size {
+  require 0 <= place <= @end()
+  claim result <= @gaps()
+
+  Int((place + @cell_size / 2) / @cell_size)
+}
+
 fn Ruler.level_at(self, place: i128) -> Level {
   require 0 <= place <= @end()
 
-  cell = Int((place + @cell_size / 2) / @cell_size)
+  cell = @cell_at(place)
   track.level_at(@setting, if cell > track.last_cell(@setting) { 0 } else { cell })
 }
 
@@ -67,7 +81,17 @@ fn Ruler.resume(self, last: i128?) -> i128 {
 fn Ruler.slide(self, from: i128, swing: Swing) -> i128 {
   require 0 <= from <= @end()
   claim 0 <= result <= @end()
+  claim if not @setting.parameter.wraps {
+    (result <= from or swing > 0) and (result >= from or swing < 0)
+  }
 
   to = from + i128(swing) * @gaps()
   if @setting.parameter.wraps { (to % @end() + @end()) % @end() } else { min(max(to, 0), @end()) }
+}
+
+proof fn places_keep_order(ruler: Ruler, a: i128, b: i128) {
+  require not ruler.setting.parameter.wraps and 0 <= a <= b <= ruler.end()
+  claim ruler.level_at(a) <= ruler.level_at(b)
+
+  track.levels_keep_order(ruler.setting, ruler.cell_at(a), ruler.cell_at(b))
 }

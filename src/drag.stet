@@ -21,7 +21,7 @@ pub fn angle_of(degrees: F64) -> Angle? {
   rounded % full_turn
 }
 
-pub type Drag { max_leap: Leap, angle: Angle? = none }
+pub type Drag { max_leap: Leap, pub readonly angle: Angle? = none }
 
 pub fn Drag.new(max_leap: Leap) -> Drag { Drag { max_leap } }
 
@@ -30,7 +30,17 @@ pub fn Drag.release(edit self) { @angle = none }
 // Returns how far the pointer went, the short way round. A larger leap than `max_leap` means that
 // it cut across the center, which isn't a turn.
 pub fn Drag.move(edit self, to: Angle) -> Swing {
+  claim @angle == to
+  claim result == 0 or result == short_way(old @angle, to)
+
   from = replace(edit @angle, to) else return 0
   swing = (to - from + full_turn / 2).floor_mod(full_turn) - full_turn / 2
   if swing.abs() > @max_leap * degree { 0 } else { swing }
+}
+
+// The shorter way round from the last angle, if there was one. Clockwise is positive.
+pub spec fn short_way(last: Angle?, to: Angle) -> Int {
+  from = last else return 0
+  if (to - from).abs() < full_turn / 2 { return to - from }
+  if to > from { to - from - full_turn } else { to - from + full_turn }
 }

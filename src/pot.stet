@@ -1,6 +1,6 @@
 // A knob or a fader that has two ends, and reports its absolute position.
 
-import ./rescale { rescale }
+import ./rescale { rescale, rescaling_keeps_order }
 import ./setting { Level, Setting }
 import ./track
 
@@ -46,6 +46,9 @@ pub fn PotState.stop(edit self) { @heading = none }
 // followed, so that its position is known when it gets one.
 pub fn PotState.move(edit self, to: Position, setting: read Setting?) -> Level? {
   require to <= @pot.max_position
+  claim if result is some(level) and setting is some(current) and @pot.takeover is not :jump {
+    current.goes_with(to - (old @position else to), level)
+  }
 
   from = @position else {
     @position = to
@@ -56,8 +59,9 @@ pub fn PotState.move(edit self, to: Position, setting: read Setting?) -> Level? 
   @position = to
 
   current = try setting
+  proof pointing_keeps_order(@pot, min(from, to), max(from, to), current)
   level =
-    take_over(@pot.takeover, current, @pot.points_at(from, current), @pot.points_at(to, current))
+    take_over(@pot.takeover, current, points_at(@pot, from, current), points_at(@pot, to, current))
   @heading = Heading { is_clockwise: to > from, level }
   level
 }
@@ -70,12 +74,27 @@ fn PotState.is_jitter(self, from: Position, to: Position, level: Level?) -> Bool
 }
 
 // The level that the pot points at, or none before its first reading.
-pub fn PotState.aim(self, setting: Setting) -> Level? { @pot.points_at(try @position, setting) }
+pub fn PotState.aim(self, setting: Setting) -> Level? { points_at(@pot, try @position, setting) }
 
-fn Pot.points_at(self, position: Position, setting: Setting) -> Level {
-  require position <= @max_position
+pub fn points_at(pot: Pot, position: Position, setting: Setting) -> Level {
+  require position <= pot.max_position
+  claim if position == 0 { result == 0 }
+  claim if position == pot.max_position { result == setting.top }
 
-  track.level_at(setting, rescale(position, @max_position, track.last_cell(setting)))
+  track.level_at(setting, rescale(position, pot.max_position, track.last_cell(setting)))
+}
+
+proof fn pointing_keeps_order(pot: Pot, a: Position, b: Position, setting: Setting) {
+  require a <= b <= pot.max_position
+  claim points_at(pot, a, setting) <= points_at(pot, b, setting)
+
+  last = track.last_cell(setting)
+  rescaling_keeps_order(a, b, pot.max_position, last)
+  track.levels_keep_order(
+    setting,
+    rescale(a, pot.max_position, last),
+    rescale(b, pot.max_position, last),
+  )
 }
 
 // Where a parameter goes when its pot turns from pointing at one level to pointing at another.

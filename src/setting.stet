@@ -125,6 +125,9 @@ pub fn Setting.level_after(self, steps: Int) -> Level {
 pub fn Setting.stop_at_notch(self, steps: Int) -> Int {
   require -(1 << 62) <= steps <= 1 << 62
   claim result.sign() == steps.sign() and result.abs() <= steps.abs()
+  claim every notch in @notches {
+    not min(@level, @level + result) < notch < max(@level, @level + result)
+  }
 
   var reach = steps.abs()
   for notch in @notches {
@@ -134,4 +137,9 @@ pub fn Setting.stop_at_notch(self, steps: Int) -> Int {
   }
 
   reach * steps.sign()
+}
+
+// A move to this level goes the way that the knob went, or nowhere.
+pub spec fn Setting.goes_with(self, direction: Int, level: Level) -> Bool {
+  (level <= @level or direction > 0) and (level >= @level or direction < 0)
 }

@@ -36,6 +36,11 @@ pub fn Spin.stop(edit self) { @last = none }
 
 // Takes clicks that arrived together, and returns the level that they ask for.
 pub fn Spin.turn(edit self, clicks: Clicks, at: Duration, setting: Setting) -> Level {
+  claim if not setting.parameter.wraps { setting.goes_with(clicks, result) }
+
+  // Whether the next click is slow is judged from this one.
+  claim if clicks == 0 { @last == old @last } else { @last?.at == at }
+
   if clicks == 0 { return setting.level }
   pace = @fast_pace(clicks, at)
   @last = LastClick { at, is_clockwise: clicks > 0 }

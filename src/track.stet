@@ -13,6 +13,7 @@ pub fn level_at(setting: Setting, cell: Size) -> Level {
   require cell <= last_cell(setting)
   claim result == squeezed(cell, setting.notches, setting.notch_width)
   claim result <= setting.top
+  claim if cell == last_cell(setting) { result == setting.top }
 
   var level = Int(cell)
   for at, notch in setting.notches {
@@ -47,6 +48,13 @@ pub fn cell_of(setting: Setting) -> Size {
   cell
 }
 
+pub proof fn levels_keep_order(setting: Setting, a: Size, b: Size) {
+  require a <= b <= last_cell(setting)
+  claim level_at(setting, a) <= level_at(setting, b)
+
+  squeezing_keeps_order(a, b, setting.notches, setting.notch_width)
+}
+
 // Where a cell ends up once each notch's extra cells are taken out.
 pub spec fn squeezed(cell: Int, notches: [Level], width: Int) -> Int {
   claim if width >= 0 { min(cell, 0) <= result <= cell }
@@ -75,7 +83,7 @@ proof fn squeezing_undoes_stretching(level: Int, notches: [Level], width: Int) {
   }
 }
 
-pub proof fn squeezing_keeps_order(a: Int, b: Int, notches: [Level], width: Int) {
+proof fn squeezing_keeps_order(a: Int, b: Int, notches: [Level], width: Int) {
   require a <= b
   claim squeezed(a, notches, width) <= squeezed(b, notches, width)
 

@@ -1,6 +1,6 @@
 // A circular drag that clicks and accelerates like an encoder, such as a jog wheel or a touch ring.
 
-import ./drag { Angle, Drag, Leap, default_max_leap, full_turn }
+import ./drag { Angle, Drag, Leap, default_max_leap, full_turn, short_way }
 import ./setting { Level, Setting }
 import ./spin { Acceleration, Spin, max_clicks }
 
@@ -13,7 +13,7 @@ pub data Wheel {
 
 pub type WheelState {
   wheel: Wheel,
-  drag: Drag,
+  pub readonly drag: Drag,
   spin: Spin,
   // How far it has turned since the last click, where `full_turn` is one click. The next takes a
   // whole click's angle either way, so a trembling finger can't make the value flicker.
@@ -28,6 +28,8 @@ pub fn WheelState.release(edit self) { self = WheelState(@wheel) }
 
 // Takes the pointer's angle, and returns the level that it asks for.
 pub fn WheelState.move(edit self, to: Angle, at: Duration, setting: Setting) -> Level {
+  claim if not setting.parameter.wraps { setting.goes_with(short_way(old @drag.angle, to), result) }
+
   travel = @carry + @drag.move(to) * @wheel.clicks_per_turn
   @carry = travel % full_turn
   @spin.turn(travel / full_turn, at, setting)
