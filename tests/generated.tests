@@ -1,0 +1,93 @@
+// What has to hold for any parameter and any knob, however oddly they're declared.
+
+import knobs { Kind, Panel, Parameter, Pot, Signals }
+import ./helpers { one_knob }
+
+type Shape {
+  low: i16,
+  step: u8,
+  steps: u16,
+  start: u16,
+  notches: List<u16>,
+  width: u8,
+  wraps: Bool,
+}
+
+fn Shape.value(self, n: Int) -> Int { @low + (n % (@steps + Int(2))) * (@step + Int(1)) }
+
+fn Shape.parameter(self) -> Parameter {
+  Parameter {
+    name: "p",
+    low: @low,
+    high: @value(Int(@steps) + 1),
+    step: Int(@step) + 1,
+    initial: @value(@start),
+    notches: @notches.map(n => @value(n)),
+    notch_width: @width,
+    wraps: @wraps,
+  }
+}
+
+type Input = position(u16) | signals(Signals) | clicks(i8) | angle(F64) | preset(u16) | bank(Bool)
+
+fn send(edit panel: Panel, shape: Shape, input: Input, at: Duration) {
+  match input {
+    :position(position) => _ = panel.move_pot("k", position)
+    :signals(signals) => _ = panel.feed("k", signals, at)
+    :clicks(clicks) => _ = panel.turn("k", clicks, at)
+    :angle(degrees) => _ = panel.drag("k", degrees, at)
+    :preset(n) => panel.set("p", shape.value(n))
+    :bank(is_main) => panel.select_bank(if is_main { "main" } else { "idle" })
+  }
+}
+
+test "any input at any time leaves a declared value, and an unbroken bar" (
+  shape: Shape,
+  kind: Kind,
+  inputs: List<(Input, Duration)>,
+  lights: u8,
+) {
+  parameter = shape.parameter()
+  var panel = one_knob(kind, parameter)
+  for (input, at) in inputs {
+    send(edit panel, shape, input, at) catch e {
+      expect e is :wrong_kind(_) | :bad_position(_, _) | :bad_angle(_)
+    }
+
+    shown = panel.show("k", lights) else continue
+    expect parameter.low <= shown.value <= parameter.high
+    expect (shown.value - parameter.low) % parameter.step == 0
+    expect shown.ring.size == lights and shown.ring.reversed().is_sorted()
+  }
+}
+
+test "following a pot's hint always brings it into step" (
+  shape: Shape,
+  start: u8,
+  jitter: u8,
+  glides: Bool,
+) {
+  pot = Pot { max_position: 255, jitter, takeover: if glides { :glide } else { :pickup } }
+  var panel = one_knob(:pot(pot), shape.parameter())
+  var position = Int(start)
+  panel.move_pot("k", position)
+
+  while panel.show("k")?.hint is some(hint) and hint != :in_step {
+    position += if hint == :turn_clockwise { 1 } else { -1 }
+    expect 0 <= position <= 255
+    panel.move_pot("k", position)
+    expect panel.show("k")?.hint == hint or panel.show("k")?.hint == :in_step
+  }
+}
+
+test "a glide never moves a value more than twice as far as the pot" (
+  start: u8,
+  positions: List<u8>,
+) {
+  parameter = Parameter { name: "p", high: 255, initial: start }
+  var panel = one_knob(:pot(Pot { max_position: 255, takeover: :glide }), parameter)
+  for n, position in positions {
+    change = panel.move_pot("k", position) else continue
+    expect (change.to - change.from).abs() <= 2 * (Int(position) - positions[n - 1]).abs()
+  }
+}
