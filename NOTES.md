@@ -4,6 +4,8 @@
 - **Should a slow click stick at a notch?** The spec says that one slow click is exactly one step, so it doesn't. A notch stops and holds only fast clicks.
 - **What does a click do at the end of a bounded parameter?** Nothing. Of "exactly one step" and "never wraps", the second wins.
 - **Where does the value go when a knob crosses it in pickup mode?** To where the knob now points, so it's never left behind by a quick turn.
+- **Should a fast circular drag accelerate?** The caller chooses: a wheel does, and a dial follows the finger.
+- **Should encoders with a detent at every signal change be decoded?** They aren't, since one bounce there looks just like a click. Declared as `:half_cycle`, one gives a step for every two detents, or its clicks can be decoded elsewhere and passed to `turn`.
 
 ## Rules that must always hold
 1. Switching banks never changes a value.
@@ -13,3 +15,16 @@
 5. Circling past the end never wraps a bounded parameter to its other extreme.
 6. A value is always one that I declared: within its range, and on a step.
 7. A knob changes only the parameter that it's assigned in the current bank.
+
+## Other rules
+- Several knobs may share a parameter. A pot is out of step whenever a preset or another knob has moved the value away from it.
+- Pots and encoder signals are followed even in a bank that gives them no parameter.
+- A new bank ends every drag and makes the next click slow. Selecting the current bank does nothing.
+- A click whose time is earlier than the last one's is slow.
+- Clicks that arrive together share the time since the last. `turn` takes up to a million at once.
+- A repeated position changes nothing, even in jump mode. A position at either end is never taken for jitter, and nor is one that continues the pot's last move.
+- A pot runs from `low` to `high` even for a parameter that wraps, and its hint never points across that seam.
+- What a dial is turned past a bounded end is forgotten, so turning back has an effect at once.
+- Angles are rounded to a thousandth of a degree.
+- With more than 25 notches, the default `notch_width` shrinks so that together they take at most half of the travel.
+- A ring always has at least one light on.

@@ -1,2 +1,96 @@
 # knobs
-Turns circular drags, noisy encoder clicks and physical knob positions into parameter changes.
+A Stet package that turns circular drags, noisy encoder clicks and physical knob positions into parameter changes, with acceleration, notches and pickup. You pass in readings and times, and get back values, rings of lights and hints. It reads no clock and no device.
+
+Add it with `stet add DIR local/knobs`, where DIR is this folder.
+
+```stet
+import local/knobs { Bank, Encoder, Knob, Panel, Parameter, Pot, Signals }
+
+fn main() {
+  parameters = [
+    Parameter { name: "volume", high: 100, initial: 80 },
+    Parameter { name: "pan", low: -50, high: 50, initial: 0, notches: [0] },
+  ]
+  controls = [
+    Knob { name: "fader", kind: :pot(Pot { max_position: 127 }) },
+    Knob { name: "wheel", kind: :encoder(Encoder {}) },
+  ]
+  banks = [Bank { name: "mixer", assignments: [("fader", "volume"), ("wheel", "pan")] }]
+  var panel = Panel(parameters, controls, banks)
+
+  // The fader is far below 80, so nothing happens until it gets there.
+  for position in [0, 60, 104] {
+    panel.move_pot("fader", position)
+    shown = panel.show("fader") else continue
+    Console.print("{shown.value} {shown.hint.name}")
+  }
+
+  // This is one click, with a bounce on its first edge.
+  for n, (a, b) in [(0, 1), (1, 1), (0, 1), (0, 0), (1, 0), (1, 1)] {
+    if panel.feed("wheel", Signals { a: a == 1, b: b == 1 }, at: n * 1ms) is some(change) {
+      Console.print("{change.parameter} went from {change.from} to {change.to}")
+    }
+  }
+}
+```
+```
+80 turn_clockwise
+80 turn_clockwise
+82 in_step
+pan went from 0 to 1
+```
+demo/main.stet is a longer program, with banks, a dial and rings.
+
+## Parameters
+Values are whole numbers within ±10¹², in a unit of your choice, such as tenths of a decibel. For a curve such as a logarithmic frequency, apply your own to an indicator's `fraction`.
+
+| Field | Default | Meaning |
+|-|-|-|
+| `low`, `high`, `step` | 0, required, 1 | The range, which has to be one or more whole steps. |
+| `initial` | `low` | The value at the start. |
+| `wraps` | false | Whether `low` comes after `high`, as for a hue. |
+| `fastest_click` | a 20th of the steps, or at least 1 | The steps in a click at full speed. |
+| `notches` | none | Values that are easy to land on. |
+| `notch_width` | a 25th of the steps | The extra travel that a notch takes up on a pot or a dial, in steps. |
+| `ring` | `:bar` | Or `:dot`, or `:bar_from(value)` for a bar that grows both ways. |
+
+## Knobs
+| Kind | Input | What it does |
+|-|-|-|
+| `:pot(Pot {})` | `move_pot(knob, position)` | Covers the range with positions from 0 to `max_position` (127). Set `jitter` to how far its readings wander at rest. |
+| `:encoder(Encoder {})` | `feed(knob, signals, at)`, or `turn(knob, clicks, at)` if it decodes its own | Clicks at each detent. `detents` is `:full_cycle` or `:half_cycle`, and `at_rest` gives its signals at the start (both high). Clockwise, `a` leads. |
+| `:dial(Dial {})` | `drag(knob, degrees, at)`, then `release(knob)` | Follows a finger, and covers the range in `sweep` degrees (270, or 360 if it wraps). |
+| `:wheel(Wheel {})` | The same as a dial | Clicks like an encoder, `clicks_per_turn` times (24). |
+
+An input returns a `Change { parameter, from, to }`, or none if no value changed. `at` is a Duration since any fixed start, such as `Clock.monotonic() - started`. Angles go clockwise from any fixed direction, so on a screen you can pass `dy.atan2(dx).to_degrees()`. A move of more than `max_leap` degrees (120) counts as cutting across the center, and turns nothing.
+
+**Acceleration.** Encoders and wheels have an `acceleration`. A click is one step if it comes `slow` (100ms) or more after the last, or changes direction. It grows to `fastest_click` steps at `fast` (10ms). Fast clicks stop at a notch, and rest there for `notch_hold` (250ms). With `no_acceleration`, every click is slow.
+
+**Takeover.** A pot's `takeover` says what it does while it doesn't point at the value.
+- `:pickup`, the default, does nothing until the pot reaches or crosses the value.
+- `:glide` moves the value at once, at half or twice the pot's speed, until they meet.
+- `:jump` sets the value as soon as the pot moves.
+
+Pass in each pot's position at start-up if you can, since its first reading only says where it is. Poll an encoder fast enough to see every change, since a click in which both signals change at once is dropped.
+
+## The rest of a panel
+| Call | What it does |
+|-|-|
+| `value(parameter)`, `set(parameter, value)` | Read a value, or set it from a preset. |
+| `bank()`, `select_bank(name)` | Read or switch the bank. The first starts out selected. |
+| `show(knob, lights: 15)` | Returns an `Indicator`, or none if the knob has no parameter in this bank. It has `parameter`, `value`, `fraction`, `knob_fraction`, `is_on_notch`, a `ring` of Bools and a `hint`: `:in_step`, `:turn_clockwise`, `:turn_counterclockwise` or `:unknown`. |
+
+An unknown name, a bad declaration or an input that's out of range fails with a `Problem`, and changes nothing.
+
+## What's proved
+- Switching banks never changes a value.
+- In pickup mode, a pot changes nothing until it reaches or crosses the value. Once it does, by a move larger than its `jitter`, the value goes to where it points. Outside jump mode, a value never moves against the pot.
+- One slow click that's passed to `turn` is exactly one step, or none at a bounded end.
+- The decoder reports one click for each detent that the shaft arrives at, and no others, however the contacts bounce, as long as it sees one signal change at a time.
+- No click or drag moves a bounded parameter against the direction of the turn, so it never wraps.
+- A value is always within its range, and on a step.
+- A knob changes only the value of its parameter in the current bank, and the `Change` says exactly how. An input that's refused changes nothing.
+
+These are only tested, by examples, generated inputs and a model: passing the decoder's clicks from `feed` to `turn`, reading degrees as an angle, one click of a wheel being one step, building and looking up a bank's assignments, which value a pot points at between its ends, the acceleration curve, notches, jitter, the speed of a glide, rings and hints.
+
+No arithmetic or index in the package can fail. That an assigned parameter exists, and that a knob asks for a value in its range, are checked on every call.
