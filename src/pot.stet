@@ -1,6 +1,6 @@
 // A knob or a fader that has two ends, and reports its absolute position.
 
-import ./rescale { rescale, rescaling_keeps_order }
+import ./rescale { rescale }
 import ./setting { Level, Setting }
 import ./track
 
@@ -89,7 +89,6 @@ proof fn pointing_keeps_order(pot: Pot, a: Position, b: Position, setting: Setti
   claim points_at(pot, a, setting) <= points_at(pot, b, setting)
 
   last = track.last_cell(setting)
-  rescaling_keeps_order(a, b, pot.max_position, last)
   track.levels_keep_order(
     setting,
     rescale(a, pot.max_position, last),

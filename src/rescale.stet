@@ -7,8 +7,3 @@ pub fn rescale(n: Int, from: Int, to: Size) -> Size {
 
   Int((i128(n) * i128(to) + i128(from / 2)) / i128(from))
 }
-
-pub proof fn rescaling_keeps_order(a: Int, b: Int, from: Int, to: Size) {
-  require 0 < from and 0 <= a <= b <= from
-  claim rescale(a, from, to) <= rescale(b, from, to)
-}

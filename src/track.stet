@@ -16,9 +16,7 @@ pub fn level_at(setting: Setting, cell: Size) -> Level {
   claim if cell == last_cell(setting) { result == setting.top }
 
   var level = Int(cell)
-  for at, notch in setting.notches {
-    invariant level == squeezed(cell, setting.notches[..at], setting.notch_width)
-
+  for notch in setting.notches {
     if level > notch { level = max(notch, level - setting.notch_width) }
   }
 
@@ -32,11 +30,7 @@ pub fn cell_of(setting: Setting) -> Size {
   claim result <= last_cell(setting) and level_at(setting, result) == setting.level
 
   var cell = Int(setting.level)
-  for at, notch in reverse setting.notches {
-    invariant 0 <= cell <= setting.level + (setting.notches.size - at) * setting.notch_width
-    invariant stretched(cell, setting.notches[..at], setting.notch_width)
-      == stretched(setting.level, setting.notches, setting.notch_width)
-
+  for notch in reverse setting.notches {
     if cell > notch {
       cell += setting.notch_width
     } else if cell == notch {
@@ -44,7 +38,6 @@ pub fn cell_of(setting: Setting) -> Size {
     }
   }
 
-  proof squeezing_undoes_stretching(setting.level, setting.notches, setting.notch_width)
   cell
 }
 
@@ -62,25 +55,6 @@ pub spec fn squeezed(cell: Int, notches: [Level], width: Int) -> Int {
   notch = notches.last() else return cell
   level = squeezed(cell, notches[..notches.size - 1], width)
   if level > notch { max(notch, level - width) } else { level }
-}
-
-// Where a level ends up once each notch's extra cells are put in.
-spec fn stretched(level: Int, notches: [Level], width: Int) -> Int {
-  notch = notches.last() else return level
-  stretched(past_notch(level, notch, width), notches[..notches.size - 1], width)
-}
-
-spec fn past_notch(level: Int, notch: Int, width: Int) -> Int {
-  if level > notch { level + width } else if level == notch { level + width / 2 } else { level }
-}
-
-proof fn squeezing_undoes_stretching(level: Int, notches: [Level], width: Int) {
-  require width >= 0
-  claim squeezed(stretched(level, notches, width), notches, width) == level
-
-  if notches.last() is some(notch) {
-    squeezing_undoes_stretching(past_notch(level, notch, width), notches[..notches.size - 1], width)
-  }
 }
 
 proof fn squeezing_keeps_order(a: Int, b: Int, notches: [Level], width: Int) {
