@@ -149,6 +149,14 @@ pub fn Panel.move_pot(edit self, knob: Str, position: Int) -> ignorable Change? 
     }
   }
 
+  // The next move is judged from this position, unless it could be jitter.
+  claim if succeeds and old @controls.get(knob) is some(:pot(was)) {
+    @controls.get(knob) is some(:pot(now))
+      and now.pot == was.pot
+      and now.position is some(kept)
+      and (kept - position).abs() <= was.pot.jitter
+  }
+
   // Unless it's told to jump, a value never moves against the hand that turns it.
   claim if succeeds
       and old @controls.get(knob) is some(:pot(was))
@@ -199,6 +207,11 @@ pub fn Panel.turn(edit self, knob: Str, clicks: Int, at: Duration) -> ignorable 
     @board.setting_of(knob)?.value() == rules.next_value(current, clicks)
   }
 
+  // Whether the next click is slow is judged from this one.
+  claim if succeeds and clicks != 0 and (old @board).target(knob) is not none {
+    @controls.get(knob) is some(:encoder(now)) and now.spin.last?.at == at
+  }
+
   // However fast it's turned, a bounded parameter never wraps.
   claim if succeeds
       and (old @board).setting_of(knob) is some(current)
@@ -244,6 +257,8 @@ pub fn Panel.drag(edit self, knob: Str, degrees: F64, at: Duration) -> ignorable
 
 // Ends a drag, so that the next can start anywhere.
 pub fn Panel.release(edit self, knob: Str) fails Problem {
+  claim identical(@board, old @board)
+
   edit control = @controls.get(knob) else fail :unknown_knob(knob)
   if control is :pot(_) | :encoder(_) { fail :wrong_kind(knob) }
   control.settle()

@@ -7,6 +7,7 @@ import ./spin { Spin }
 
 // Nothing differs but the value of the knob's parameter, and the change says exactly how that did.
 pub spec fn is_only_change(before: Board, after: Board, knob: Str, change: Change?) -> Bool {
+  if after.bank != before.bank or not identical(after.banks, before.banks) { return false }
   reported = change else return identical(after.settings, before.settings)
 
   before.target(knob) == reported.parameter
