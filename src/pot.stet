@@ -25,8 +25,11 @@ pub data Pot {
 } where max_position > 0
 
 // Which way a pot last moved, and the level that it left its parameter at. Once something else has
-// changed that level, the pot counts as being at rest, so that jitter can't undo a preset.
-type Heading { is_clockwise: Bool, level: Level }
+// changed that level, the pot counts as being at rest, so that jitter can't undo a preset. The way
+// is none after a first reading, which may have come from a hand that's already turning the pot.
+type Heading { is_clockwise: Bool?, level: Level }
+
+fn Pot.is_end(self, position: Position) -> Bool { position == 0 or position == @max_position }
 
 // There's no "picked up" flag that could go stale. A pot is in step exactly when it points at the
 // value, however the value or the bank last changed.
@@ -50,14 +53,22 @@ pub fn PotState.move(edit self, to: Position, setting: read Setting?) -> Level? 
     current.goes_with(to - (old @position else to), level)
   }
 
+  if @heading?.level != setting?.level { @stop() }
+
   from = @position else {
     @position = to
+    @heading = setting.map(current => Heading { is_clockwise: none, level: current.level })
     return none
   }
 
-  if from == to or @is_jitter(from, to, setting?.level) { return none }
-  @position = to
+  if from == to { return none }
+  if (to - from).abs() <= @pot.jitter and not @is_on_its_way(from, to, setting) {
+    // An end is remembered even so, or a hint could ask for a turn that the pot can't make.
+    if @pot.is_end(to) { @position = to }
+    return none
+  }
 
+  @position = to
   current = try setting
   proof pointing_keeps_order(@pot, min(from, to), max(from, to), current)
   level =
@@ -66,12 +77,21 @@ pub fn PotState.move(edit self, to: Position, setting: read Setting?) -> Level? 
   level
 }
 
-// A pot that's on its way keeps its full resolution, and either end can always be reached.
-fn PotState.is_jitter(self, from: Position, to: Position, level: Level?) -> Bool {
-  is_on_its_way =
-    @heading is some(heading) and heading.is_clockwise == (to > from) and level == heading.level
-  (to - from).abs() <= @pot.jitter and 0 < to < @pot.max_position and not is_on_its_way
+// Whether a move that's small enough to be jitter is taken for a turn, so that a steady turn keeps
+// its full resolution and reaches the end.
+fn PotState.is_on_its_way(self, from: Position, to: Position, setting: read Setting?) -> Bool {
+  require from <= @pot.max_position and to <= @pot.max_position
+
+  heading = @heading else return false
+  if heading.is_clockwise is some(is_clockwise) { return is_clockwise == (to > from) }
+
+  // With no way known, it only takes along a value that lies between it and the end.
+  current = setting else return false
+  @pot.is_end(to)
+    and is_between(current.level, points_at(@pot, from, current), points_at(@pot, to, current))
 }
+
+fn is_between(level: Level, a: Level, b: Level) -> Bool { min(a, b) <= level <= max(a, b) }
 
 // The level that the pot points at, or none before its first reading.
 pub fn PotState.aim(self, setting: Setting) -> Level? { points_at(@pot, try @position, setting) }
@@ -99,7 +119,7 @@ proof fn pointing_keeps_order(pot: Pot, a: Position, b: Position, setting: Setti
 // Where a parameter goes when its pot turns from pointing at one level to pointing at another.
 fn take_over(takeover: Takeover, setting: Setting, from: Level, to: Level) -> Level {
   level = setting.level
-  if min(from, to) <= level <= max(from, to) { return to }
+  if is_between(level, from, to) { return to }
 
   match takeover {
     :pickup => level

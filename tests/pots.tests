@@ -1,4 +1,4 @@
-import knobs { Change, Panel, Parameter, Pot, Takeover }
+import knobs { Change, Hint, Panel, Parameter, Pot, Takeover }
 import ./helpers { one_knob, percent }
 
 // Its positions are the same as its parameter's values, and that starts at 80.
@@ -107,4 +107,77 @@ test "a noisy pot still reaches its end" {
   var panel = noisy_fader(:pickup)
   panel.set("p", 99)
   expect follow(edit panel, [99, 100, 99, 98]) == [99, 100, 100, 100]
+}
+
+fn ten_bit(takeover: Takeover, initial: Int) -> Panel {
+  pot = Pot { max_position: 1023, takeover, jitter: 4 }
+  one_knob(:pot(pot), Parameter { name: "p", high: 1023, initial })
+}
+
+test "jitter that touches an end doesn't undo a preset" {
+  var panel = ten_bit(each(Takeover.all), 0)
+  (start, noise) = each((2, [3, 0]), (1021, [1020, 1023]))
+  panel.move_pot("k", start)
+  panel.set("p", 800)
+  expect follow(edit panel, noise) == [800, 800]
+}
+
+test "jitter that touches an end doesn't change a value at start-up, or after a bank switch" {
+  var panel = ten_bit(each(Takeover.all), 800)
+  expect follow(edit panel, [2, 3, 0]) == [800, 800, 800]
+  panel.select_bank("idle")
+  expect follow(edit panel, [1023, 1021]) == [800, 800]
+  panel.select_bank("main")
+  expect follow(edit panel, [1020, 1023]) == [800, 800]
+}
+
+test "a pot at rest leaves any value alone, at every position" {
+  (takeover, is_preset) = (each(Takeover.all), each(true, false))
+  for low in 0..=98 {
+    for value in 0..=100 {
+      for rest in low..=low + 2 {
+        var panel = noisy_fader(takeover)
+        _ = follow(edit panel, [(rest + 50) % 100, rest])
+        if is_preset and panel.value("p") == value { continue }
+        panel.set("p", value)
+        if not is_preset {
+          panel.select_bank("idle")
+          panel.select_bank("main")
+        }
+
+        expect follow(edit panel, [low + 1, low, low + 2, low]).all(now => now == value)
+      }
+    }
+  }
+}
+
+test "a pot stays at rest when a preset brings back the value that it left" {
+  var panel = noisy_fader(each(Takeover.all))
+  expect follow(edit panel, [80, 50]) == [80, 50]
+  panel.set("p", 10)
+  expect follow(edit panel, [50]) == [10]
+  panel.set("p", 50)
+  expect follow(edit panel, [49, 48]) == [50, 50]
+}
+
+test "a steady turn takes a noisy pot all the way to either end" {
+  var panel = noisy_fader(each(Takeover.all))
+  expect follow(edit panel, [80, 97, 98, 99, 100]) == [80, 97, 98, 99, 100]
+  expect follow(edit panel, [3, 2, 1, 0]) == [3, 2, 1, 0]
+}
+
+test "a pot at rest beside an end can still be brought into step" {
+  var panel = ten_bit(:pickup, 800)
+  panel.move_pot("k", 2)
+  (value, hint) = each((0, Hint.in_step), (1, Hint.turn_clockwise))
+  panel.set("p", value)
+  expect follow(edit panel, [1, 0]) == [value, value] and panel.show("k")?.hint == hint
+  expect follow(edit panel, [4, 5, 0]) == [value, 5, 0]
+}
+
+test "a nudge that's smaller than the jitter counts once noise adds to it" {
+  var panel = noisy_fader(:jump)
+  expect follow(edit panel, [50, 52]) == [80, 80]
+  panel.set("p", 10)
+  expect follow(edit panel, [53]) == [53]
 }
