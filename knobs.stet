@@ -5,17 +5,18 @@ pub module
 must only panic explicitly
 
 import ./src/board { Board, declare }
-import ./src/dial { DialState }
+import ./src/control { Control }
+import ./src/dial
 import ./src/drag { angle_of }
-import ./src/encoder { EncoderState }
+import ./src/encoder
 import ./src/indicator { indicator_for }
-import ./src/pot { PotState, points_at }
+import ./src/pot { points_at }
 import ./src/problem
 import ./src/quadrature
 import ./src/rules
 import ./src/setting
 import ./src/spin { Clicks }
-import ./src/wheel { WheelState }
+import ./src/wheel
 
 pub type Problem = problem.Problem
 pub type Parameter = setting.Parameter
@@ -27,6 +28,8 @@ pub type Indicator = indicator.Indicator
 pub type Hint = indicator.Hint
 pub type Bank = board.Bank
 pub type Change = board.Change
+pub type Knob = control.Knob
+pub type Kind = control.Kind
 pub type Pot = pot.Pot
 pub type Position = pot.Position
 pub type Takeover = pot.Takeover
@@ -41,12 +44,6 @@ pub type Leap = drag.Leap
 
 pub const no_acceleration: spin.Acceleration = spin.no_acceleration
 
-pub data Knob { name: Text, kind: Kind }
-pub type Kind = pot(Pot) | encoder(Encoder) | wheel(Wheel) | dial(Dial)
-
-// What's remembered about a knob from one input to the next.
-type Control = pot(PotState) | encoder(EncoderState) | wheel(WheelState) | dial(DialState)
-
 pub type Panel { board: Board, controls: Map<Text, Control> }
 
 // The first bank starts out selected.
@@ -54,34 +51,6 @@ pub fn Panel.new(parameters: [Parameter], knobs: [Knob], banks: [Bank]) -> Panel
   var controls = Map<Text, Control>()
   for knob in knobs { declare(edit controls, knob.name, Control(knob.kind)) }
   Panel { board: Board(parameters, controls.keys(), banks), controls }
-}
-
-fn Control.new(kind: Kind) -> Control {
-  match kind {
-    :pot(declared) => :pot(PotState(declared))
-    :encoder(declared) => :encoder(EncoderState(declared))
-    :wheel(declared) => :wheel(WheelState(declared))
-    :dial(declared) => :dial(DialState(declared))
-  }
-}
-
-// Keeps a turn that was meant for one parameter from carrying over to the next.
-fn Control.settle(edit self) {
-  match edit self {
-    :pot(state) => state.stop()
-    :encoder(state) => state.spin.stop()
-    :wheel(state) => state.release()
-    :dial(state) => state.release()
-  }
-}
-
-// The last angle of the drag that's under way, if any.
-spec fn Control.angle(self) -> drag.Angle? {
-  match self {
-    :wheel(state) => state.drag.angle
-    :dial(state) => state.drag.angle
-    :pot(_) | :encoder(_) => none
-  }
 }
 
 pub fn Panel.value(self, parameter: Str) -> Int fails Problem {

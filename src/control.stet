@@ -1,0 +1,41 @@
+// A knob of any kind, as it's declared and as it stands now.
+
+import ./dial { Dial, DialState }
+import ./drag { Angle }
+import ./encoder { Encoder, EncoderState }
+import ./pot { Pot, PotState }
+import ./wheel { Wheel, WheelState }
+
+pub data Knob { name: Text, kind: Kind }
+pub type Kind = pot(Pot) | encoder(Encoder) | wheel(Wheel) | dial(Dial)
+
+// What's remembered about a knob from one input to the next.
+pub type Control = pot(PotState) | encoder(EncoderState) | wheel(WheelState) | dial(DialState)
+
+pub fn Control.new(kind: Kind) -> Control {
+  match kind {
+    :pot(declared) => :pot(PotState(declared))
+    :encoder(declared) => :encoder(EncoderState(declared))
+    :wheel(declared) => :wheel(WheelState(declared))
+    :dial(declared) => :dial(DialState(declared))
+  }
+}
+
+// Keeps a turn that was meant for one parameter from carrying over to the next.
+pub fn Control.settle(edit self) {
+  match edit self {
+    :pot(state) => state.stop()
+    :encoder(state) => state.spin.stop()
+    :wheel(state) => state.release()
+    :dial(state) => state.release()
+  }
+}
+
+// The last angle of the drag that's under way, if any.
+pub spec fn Control.angle(self) -> Angle? {
+  match self {
+    :wheel(state) => state.drag.angle
+    :dial(state) => state.drag.angle
+    :pot(_) | :encoder(_) => none
+  }
+}
