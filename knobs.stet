@@ -67,6 +67,8 @@ pub fn Panel.set(edit self, parameter: Str, value: Int) fails Problem {
     == (old @board.settings.get(parameter) is some(was) and was.parameter.allows(value))
   claim if succeeds {
     @board.settings[parameter].value() == value
+      and rules.is_only_setting(old @board, @board, parameter)
+      and identical(@controls, old @controls)
   } else {
     identical(self, old self)
   }
@@ -80,7 +82,16 @@ pub fn Panel.select_bank(edit self, bank: Str) fails Problem {
   // Switching banks never changes a value.
   claim identical(@board.settings, old @board.settings)
   claim succeeds == @board.banks.has(bank)
-  claim if succeeds { @bank() == bank } else { identical(self, old self) }
+  claim if succeeds { @bank() == bank }
+
+  // A turn that was meant for one bank doesn't carry over to the next.
+  claim if fails or bank == old @board.bank {
+    identical(self, old self)
+  } else {
+    every name, was in old @controls {
+      @controls.get(name) is some(now) and rules.is_settled(was, now)
+    }
+  }
 
   if bank == @board.bank { return }
   @board.select(bank)
@@ -100,6 +111,7 @@ pub fn Panel.show(self, knob: Str, lights: Size = 0) -> Indicator? fails Problem
 pub fn Panel.move_pot(edit self, knob: Str, position: Int) -> ignorable Change? fails Problem {
   claim if succeeds {
     rules.is_only_change(old @board, @board, knob, result)
+      and rules.is_only_knob(old @controls, @controls, knob)
   } else {
     identical(self, old self)
   }
@@ -146,6 +158,7 @@ pub fn Panel.feed(edit self, knob: Str, signals: Signals, at: Duration) -> ignor
     fails Problem {
   claim if succeeds {
     rules.is_only_change(old @board, @board, knob, result)
+      and rules.is_only_knob(old @controls, @controls, knob)
   } else {
     identical(self, old self)
   }
@@ -161,6 +174,7 @@ pub fn Panel.turn(edit self, knob: Str, clicks: Int, at: Duration) -> ignorable 
     fails Problem {
   claim if succeeds {
     rules.is_only_change(old @board, @board, knob, result)
+      and rules.is_only_knob(old @controls, @controls, knob)
   } else {
     identical(self, old self)
   }
@@ -201,6 +215,7 @@ pub fn Panel.drag(edit self, knob: Str, degrees: F64, at: Duration) -> ignorable
     fails Problem {
   claim if succeeds {
     rules.is_only_change(old @board, @board, knob, result)
+      and rules.is_only_knob(old @controls, @controls, knob)
   } else {
     identical(self, old self)
   }
@@ -227,6 +242,13 @@ pub fn Panel.drag(edit self, knob: Str, degrees: F64, at: Duration) -> ignorable
 // Ends a drag, so that the next can start anywhere.
 pub fn Panel.release(edit self, knob: Str) fails Problem {
   claim identical(@board, old @board)
+  claim succeeds == (old @controls.get(knob) is some(:wheel(_) | :dial(_)))
+  claim if succeeds {
+    rules.is_settled((old @controls)[knob], @controls[knob])
+      and rules.is_only_knob(old @controls, @controls, knob)
+  } else {
+    identical(self, old self)
+  }
 
   edit control = @controls.get(knob) else fail :unknown_knob(knob)
   if control is :pot(_) | :encoder(_) { fail :wrong_kind(knob) }

@@ -15,11 +15,11 @@ pub data Dial {
 }
 
 pub type DialState {
-  dial: Dial,
+  pub readonly dial: Dial,
   pub readonly drag: Drag,
   // Where the drag has got to along the track. A cell is as many of these units as the sweep has
   // thousandths of a degree, so nothing is rounded as moves add up.
-  place: i128? = none,
+  pub readonly place: i128? = none,
 }
 
 pub fn DialState.new(dial: Dial) -> DialState { DialState { dial, drag: Drag(dial.max_leap) } }

@@ -27,7 +27,7 @@ pub data Pot {
 // Which way a pot last moved, and the level that it left its parameter at. Once something else has
 // changed that level, the pot counts as being at rest, so that jitter can't undo a preset. The way
 // is none after a first reading, which may have come from a hand that's already turning the pot.
-type Heading { is_clockwise: Bool?, level: Level }
+pub data Heading { is_clockwise: Bool?, level: Level }
 
 fn Pot.is_end(self, position: Position) -> Bool { position == 0 or position == @max_position }
 
@@ -37,7 +37,7 @@ pub type PotState {
   pub readonly pot: Pot,
   // This is none until the first reading.
   pub readonly position: Position? = none,
-  heading: Heading? = none,
+  pub readonly heading: Heading? = none,
 } where (position else 0) <= pot.max_position
 
 pub fn PotState.new(pot: Pot) -> PotState { PotState { pot } }

@@ -1,25 +1,48 @@
 // The terms that a panel's claims are written in. None of this is compiled.
 
 import ./board { Board, Change }
+import ./control { Control }
 import ./pot { Position, PotState, points_at }
 import ./setting { Setting }
 import ./spin { Spin }
 
 // Nothing differs but the value of the knob's parameter, and the change says exactly how that did.
 pub spec fn is_only_change(before: Board, after: Board, knob: Str, change: Change?) -> Bool {
-  if after.bank != before.bank or not identical(after.banks, before.banks) { return false }
-  reported = change else return identical(after.settings, before.settings)
+  reported = change else return identical(after, before)
 
   before.target(knob) == reported.parameter
     and reported.from != reported.to
-    and before.settings.get(reported.parameter) is some(was)
-    and was.value() == reported.from
-    and after.settings.get(reported.parameter) is some(now)
-    and now.value() == reported.to
+    and before.settings.get(reported.parameter)?.value() == reported.from
+    and after.settings.get(reported.parameter)?.value() == reported.to
+    and is_only_setting(before, after, reported.parameter)
+}
+
+// Nothing differs but the value of this parameter.
+pub spec fn is_only_setting(before: Board, after: Board, parameter: Str) -> Bool {
+  after.bank == before.bank
+    and identical(after.banks, before.banks)
+    and before.settings.get(parameter) is some(was)
+    and after.settings.get(parameter) is some(now)
     and identical(now.parameter, was.parameter)
     and every name: Text {
-      name == reported.parameter or identical(after.settings.get(name), before.settings.get(name))
+      name == parameter or identical(after.settings.get(name), before.settings.get(name))
     }
+}
+
+// No knob differs but this one.
+pub spec fn is_only_knob(before: Map<Text, Control>, after: Map<Text, Control>, knob: Str) -> Bool {
+  every name: Text { name == knob or after.get(name) == before.get(name) }
+}
+
+// Nothing is left of a turn or a drag, but a pot or an encoder's shaft is still where it was.
+pub spec fn is_settled(before: Control, after: Control) -> Bool {
+  match after {
+    :pot(now) => now.heading is none and before is :pot(was) and now.position == was.position
+    :encoder(now) =>
+      now.spin.last is none and before is :encoder(was) and now.decoder == was.decoder
+    :wheel(now) => now.drag.angle is none and now.carry == 0 and now.spin.last is none
+    :dial(now) => now.drag.angle is none and now.place is none
+  }
 }
 
 // If there's a change, it goes the way that the knob went, and so doesn't wrap.

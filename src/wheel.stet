@@ -12,12 +12,12 @@ pub data Wheel {
 }
 
 pub type WheelState {
-  wheel: Wheel,
+  pub readonly wheel: Wheel,
   pub readonly drag: Drag,
-  spin: Spin,
+  pub readonly spin: Spin,
   // How far it has turned since the last click, where `full_turn` is one click. The next takes a
   // whole click's angle either way, so a trembling finger can't make the value flicker.
-  carry: Int where -full_turn < it < full_turn = 0,
+  pub readonly carry: Int where -full_turn < it < full_turn = 0,
 }
 
 pub fn WheelState.new(wheel: Wheel) -> WheelState {

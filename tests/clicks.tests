@@ -46,6 +46,14 @@ test "selecting the current bank doesn't interrupt a turn" {
   expect panel.turn("k", 1, 1ms)?.to == 538
 }
 
+test "a release that's refused doesn't interrupt a turn" {
+  var panel = encoder(wide)
+  panel.turn("k", 1, 0s)
+  expect panel.release("k") fails :wrong_kind("k")
+  expect panel.release("other") fails :unknown_knob("other")
+  expect panel.turn("k", 1, 1ms)?.to == 538
+}
+
 test "a short menu isn't accelerated, and nor is a knob that's declared not to be" {
   var panel = each(
     encoder(Parameter { name: "p", high: 12 }),

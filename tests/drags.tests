@@ -51,6 +51,26 @@ test "a release or a new bank ends a drag" {
   expect follow(edit panel, [90.0, 104.0, 105.0]) == [80, 80, 81]
 }
 
+fn interrupt(edit panel: Panel, is_release: Bool) {
+  if is_release { return panel.release("k") }
+  panel.select_bank("idle")
+  panel.select_bank("main")
+}
+
+test "a release or a new bank makes a wheel's next click slow" {
+  var panel = wheel()
+  expect follow(edit panel, [0.0, 15.0, 30.0], 0s) == [80, 81, 86]
+  interrupt(edit panel, is_release: each(true, false))
+  expect follow(edit panel, [0.0, 15.0, 30.0], 0s) == [86, 87, 92]
+}
+
+test "a release or a new bank forgets a dial's place within a step" {
+  var panel = one_knob(:dial(Dial { sweep: 1000 }))
+  expect follow(edit panel, [0.0, 4.0]) == [80, 80]
+  interrupt(edit panel, is_release: each(true, false))
+  expect follow(edit panel, [50.0, 54.0, 55.0]) == [80, 80, 81]
+}
+
 test "an angle that isn't a number is refused, and the drag goes on" {
   var panel = wheel()
   panel.drag("k", 0.0, 0s)

@@ -103,6 +103,13 @@ test "jitter doesn't undo a preset, or change a value after a bank switch" {
   expect follow(edit panel, [49, 48]) == [50, 50]
 }
 
+test "a release that's refused doesn't put a pot at rest" {
+  var panel = noisy_fader(:pickup)
+  expect follow(edit panel, [80, 50]) == [80, 50]
+  expect panel.release("k") fails :wrong_kind("k")
+  expect follow(edit panel, [49]) == [49]
+}
+
 test "a noisy pot still reaches its end" {
   var panel = noisy_fader(:pickup)
   panel.set("p", 99)
