@@ -45,9 +45,19 @@ pub type Leap = drag.Leap
 pub const no_acceleration: spin.Acceleration = spin.no_acceleration
 
 pub type Panel { board: Board, controls: Map<Text, Control> }
+  // A knob keeps the options that it was declared with.
+  claim every method {
+    every name: Text {
+      @controls.get(name)?.kind() == (old @controls).get(name)?.kind()
+    }
+  }
 
 // The first bank starts out selected.
 pub fn Panel.new(parameters: [Parameter], knobs: [Knob], banks: [Bank]) -> Panel fails Problem {
+  claim if succeeds {
+    every knob in knobs { result.controls.get(knob.name)?.kind() == knob.kind }
+  }
+
   var controls = Map<Text, Control>()
   for knob in knobs { declare(edit controls, knob.name, Control(knob.kind)) }
   Panel { board: Board(parameters, controls.keys(), banks), controls }

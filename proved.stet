@@ -1,15 +1,10 @@
 // Laws about several calls. Each is a function that makes the calls, and is only here to be proved.
 
-import ./src/quadrature { Decoder, Detents, Signals }
+import ./src/quadrature { Decoder, Detents, signals_at }
 
 // How a shaft seems to move between two readings, in quarters of a cycle. Bounce is any amount of
 // going back and forth.
 pub type Motion = Int where -1 <= it <= 1
-
-// The signals of a shaft that's so many quarters clockwise from where both are low.
-fn signals_at(shaft: Int) -> Signals {
-  Signals { a: shaft.floor_mod(4) is 1 | 2, b: shaft.floor_mod(4) is 2 | 3 }
-}
 
 // Contact bounce never adds a click, and never loses one. A click is reported only on arrival at a
 // new detent, and the shaft is never a whole detent away from the one that was last reported.

@@ -13,6 +13,8 @@ pub type Kind = pot(Pot) | encoder(Encoder) | wheel(Wheel) | dial(Dial)
 pub type Control = pot(PotState) | encoder(EncoderState) | wheel(WheelState) | dial(DialState)
 
 pub fn Control.new(kind: Kind) -> Control {
+  claim result.kind() == kind
+
   match kind {
     :pot(declared) => :pot(PotState(declared))
     :encoder(declared) => :encoder(EncoderState(declared))
@@ -28,6 +30,16 @@ pub fn Control.settle(edit self) {
     :encoder(state) => state.spin.stop()
     :wheel(state) => state.release()
     :dial(state) => state.release()
+  }
+}
+
+// The declaration that it's working by.
+pub spec fn Control.kind(self) -> Kind {
+  match self {
+    :pot(state) => :pot(state.pot)
+    :encoder(state) => :encoder(state.encoder())
+    :wheel(state) => :wheel(state.wheel)
+    :dial(state) => :dial(state.dial)
   }
 }
 

@@ -21,6 +21,7 @@ pub type DialState {
   // thousandths of a degree, so nothing is rounded as moves add up.
   pub readonly place: i128? = none,
 }
+  claim @drag.max_leap == @dial.max_leap
 
 pub fn DialState.new(dial: Dial) -> DialState { DialState { dial, drag: Drag(dial.max_leap) } }
 

@@ -21,7 +21,7 @@ pub fn angle_of(degrees: F64) -> Angle? {
   rounded % full_turn
 }
 
-pub type Drag { max_leap: Leap, pub readonly angle: Angle? = none }
+pub type Drag { pub readonly max_leap: Leap, pub readonly angle: Angle? = none }
 
 pub fn Drag.new(max_leap: Leap) -> Drag { Drag { max_leap } }
 
@@ -31,11 +31,17 @@ pub fn Drag.release(edit self) { @angle = none }
 // it cut across the center, which isn't a turn.
 pub fn Drag.move(edit self, to: Angle) -> Swing {
   claim @angle == to
-  claim result == 0 or result == short_way(old @angle, to)
+  claim result == (old self).swing_to(to)
 
   from = replace(edit @angle, to) else return 0
   swing = (to - from + full_turn / 2).floor_mod(full_turn) - full_turn / 2
   if swing.abs() > @max_leap * degree { 0 } else { swing }
+}
+
+// How far a move to this angle turns the knob.
+pub spec fn Drag.swing_to(self, to: Angle) -> Int {
+  swing = short_way(@angle, to)
+  if swing.abs() <= @max_leap * degree { swing } else { 0 }
 }
 
 // The shorter way round from the last angle, if there was one. Clockwise is positive.

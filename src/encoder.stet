@@ -1,6 +1,6 @@
 // An endless knob that clicks as it turns.
 
-import ./quadrature { Decoder, Detents, Signals }
+import ./quadrature { Decoder, Detents, Signals, signals_at }
 import ./spin { Acceleration, Spin }
 
 pub data Encoder {
@@ -12,6 +12,15 @@ pub data Encoder {
 }
 
 pub data EncoderState { decoder: Decoder, spin: Spin }
+
+// The declaration that it's working by.
+pub spec fn EncoderState.encoder(self) -> Encoder {
+  Encoder {
+    acceleration: @spin.acceleration,
+    detents: @decoder.detents,
+    at_rest: signals_at(@decoder.rest),
+  }
+}
 
 pub fn EncoderState.new(encoder: Encoder) -> EncoderState {
   EncoderState {

@@ -22,6 +22,12 @@ table phase_of(a: Bool, b: Bool) -> Phase {
   false | true  => 3
 }
 
+// The signals of a shaft that's so many quarters clockwise from where both are low. This is only
+// for claims, and doesn't use `phase_of`, since they check that.
+pub fn signals_at(shaft: Int) -> Signals {
+  Signals { a: shaft.floor_mod(4) is 1 | 2, b: shaft.floor_mod(4) is 2 | 3 }
+}
+
 pub type Decoder {
   pub readonly detents: Detents,
   pub readonly rest: Phase,

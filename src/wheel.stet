@@ -19,6 +19,7 @@ pub type WheelState {
   // whole click's angle either way, so a trembling finger can't make the value flicker.
   pub readonly carry: Int where -full_turn < it < full_turn = 0,
 }
+  claim @drag.max_leap == @wheel.max_leap and @spin.acceleration == @wheel.acceleration
 
 pub fn WheelState.new(wheel: Wheel) -> WheelState {
   WheelState { wheel, drag: Drag(wheel.max_leap), spin: Spin(wheel.acceleration) }

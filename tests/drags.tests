@@ -1,4 +1,4 @@
-import knobs { Dial, Panel, Parameter, Pot, Wheel }
+import knobs { Acceleration, Dial, Kind, Panel, Parameter, Pot, Wheel, no_acceleration }
 import ./helpers { one_knob, percent }
 
 // Returns the value after each of some evenly spaced angles.
@@ -136,4 +136,39 @@ test "a dial covers the widest parameter" {
   var panel = dial(widest)
   expect follow(edit panel, [0.0, 90.0, 135.0, 180.0, 270.0])
     == [widest.low, -306_666_666_667, 0, 306_666_666_667, widest.high]
+}
+
+test "a wheel accelerates as it's declared to, in a later drag too" {
+  (acceleration, values) = each(
+    (no_acceleration, [80, 79, 78, 77]),
+    (Acceleration { slow: 50ms }, [80, 79, 78, 77]),
+    (Acceleration { fast: 50ms }, [80, 79, 74, 69]),
+  )
+
+  var panel = one_knob(:wheel(Wheel { acceleration }))
+  if each(true, false) { panel.release("k") }
+  expect follow(edit panel, [0.0, -15.0, -30.0, -45.0], 50ms) == values
+}
+
+test "a move of just max_leap turns a knob, and a longer one doesn't" {
+  max_leap = each(10, 120, 170)
+  direction = each(-1, 1)
+
+  // Each of these takes a step for a degree.
+  kind: Kind = each(
+    :wheel(Wheel { clicks_per_turn: 360, acceleration: no_acceleration, max_leap }),
+    :dial(Dial { sweep: 1000, max_leap }),
+  )
+
+  var panel = one_knob(kind, Parameter { name: "p", low: -500, high: 500, initial: 0 })
+  if each(true, false) { panel.release("k") }
+  leap = direction * max_leap
+  expect follow(edit panel, [0.0, F64(leap), F64(leap) * 2.0 + F64(direction) * 0.001])
+    == [0, leap, leap]
+}
+
+test "the default max_leap is 120 degrees" {
+  var panel = each(dial(percent), wheel())
+  expect follow(edit panel, [0.0, -120.001]) == [80, 80]
+  expect panel.drag("k", -240.001, 5s) is not none
 }
