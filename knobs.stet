@@ -58,6 +58,8 @@ pub fn Panel.new(parameters: [Parameter], knobs: [Knob], banks: [Bank]) -> Panel
     every knob in knobs { result.controls.get(knob.name)?.kind() == knob.kind }
   }
 
+  claim if succeeds { result.board.starts_as(parameters, banks) }
+
   var controls = Map<Text, Control>()
   for knob in knobs { declare(edit controls, knob.name, Control(knob.kind)) }
   Panel { board: Board(parameters, controls.keys(), banks), controls }

@@ -17,14 +17,24 @@ pub type Board {
   claim @banks.has(@bank)
 
 pub fn Board.new(parameters: [Parameter], knobs: [Text], banks: [Bank]) -> Board fails Problem {
+  claim if succeeds { result.starts_as(parameters, banks) }
+
   var settings = Map<Text, Setting>()
-  for parameter in parameters { declare(edit settings, parameter.name, Setting(parameter)) }
+  for at, parameter in parameters {
+    invariant has_parameters(settings, parameters[..at])
+
+    declare(edit settings, parameter.name, Setting(parameter))
+  }
 
   known_knobs = Set.of(knobs)
   var declared = Map<Text, Map<Text, Text>>()
-  for bank in banks {
+  for at, bank in banks {
+    invariant has_banks(declared, banks[..at])
+
     var assigned = Map<Text, Text>()
-    for (knob, parameter) in bank.assignments {
+    for done, (knob, parameter) in bank.assignments {
+      invariant has_just(assigned, bank.assignments[..done])
+
       if not known_knobs.has(knob) { fail :unknown_knob(knob) }
       if not settings.has(parameter) { fail :unknown_parameter(parameter) }
       if assigned.has(knob) { fail :assigned_twice(bank.name, knob) }
@@ -36,6 +46,33 @@ pub fn Board.new(parameters: [Parameter], knobs: [Text], banks: [Bank]) -> Board
 
   first = banks.first() else fail :no_banks
   Board { settings, banks: declared, bank: first.name }
+}
+
+// It has these parameters at their initial values, and these banks, with the first one selected.
+pub spec fn Board.starts_as(self, parameters: [Parameter], banks: [Bank]) -> Bool {
+  has_parameters(@settings, parameters)
+    and has_banks(@banks, banks)
+    and banks.first()?.name == @bank
+}
+
+spec fn has_parameters(settings: Map<Text, Setting>, parameters: [Parameter]) -> Bool {
+  every parameter in parameters {
+    settings.get(parameter.name) is some(setting)
+      and identical(setting.parameter, parameter)
+      and setting.value() == (parameter.initial else parameter.low)
+  }
+}
+
+spec fn has_banks(declared: Map<Text, Map<Text, Text>>, banks: [Bank]) -> Bool {
+  every bank in banks {
+    declared.get(bank.name) is some(assigned) and has_just(assigned, bank.assignments)
+  }
+}
+
+spec fn has_just(assigned: Map<Text, Text>, assignments: [(Text, Text)]) -> Bool {
+  (every pair in assignments { assigned.get(pair.0) == pair.1 }) and every knob, _ in assigned {
+    any pair in assignments { pair.0 == knob }
+  }
 }
 
 pub fn declare<T: Owned>(edit declared: Map<Text, T>, name: Str, take item: T) fails Problem {

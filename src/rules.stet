@@ -10,7 +10,7 @@ import ./spin { Spin }
 pub spec fn is_only_change(before: Board, after: Board, knob: Str, change: Change?) -> Bool {
   reported = change else return identical(after, before)
 
-  before.target(knob) == reported.parameter
+  before.banks[before.bank].get(knob) == reported.parameter
     and reported.from != reported.to
     and before.settings.get(reported.parameter)?.value() == reported.from
     and after.settings.get(reported.parameter)?.value() == reported.to

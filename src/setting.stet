@@ -63,6 +63,24 @@ pub fn Setting.new(take parameter: Parameter) -> Setting fails Problem {
   claim if succeeds { identical(result.parameter, old parameter) }
   claim if succeeds { result.value() == old (parameter.initial else parameter.low) }
 
+  // Each notch counts once, however they were listed.
+  claim if succeeds {
+    (every i in 1..result.notches.size { result.notches[i - 1] < result.notches[i] })
+      and every level: Level {
+        result.notches.has(level)
+          == result.parameter.notches.any(notch => notch == result.value_at(level))
+      }
+  }
+
+  // By default, the notches take at most half of the travel.
+  claim if succeeds {
+    if result.parameter.notch_width is some(width) {
+      result.notch_width == width
+    } else {
+      result.notches.size * result.notch_width <= result.top
+    }
+  }
+
   span = parameter.high - parameter.low
   if span <= 0 or span % parameter.step != 0 { fail :bad_range(parameter.name) }
   level = parameter.level_of(parameter.initial else parameter.low)
@@ -94,6 +112,8 @@ fn Parameter.level_of(self, value: Int) -> Level fails Problem {
 pub spec fn Parameter.allows(self, value: Int) -> Bool {
   @low <= value <= @high and (value - @low) % @step == 0
 }
+
+spec fn Setting.value_at(self, level: Level) -> Int { @parameter.low + level * @parameter.step }
 
 pub fn Setting.value(self) -> Int {
   claim @parameter.allows(result)

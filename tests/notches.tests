@@ -1,4 +1,4 @@
-import knobs { Encoder, Panel, Parameter, Pot }
+import knobs { Acceleration, Encoder, Panel, Parameter, Pot, Wheel }
 import ./helpers { one_knob }
 
 const pan = Parameter { name: "p", low: -50, high: 50, notches: [0], fastest_click: 10 }
@@ -25,6 +25,20 @@ test "slow clicks pass through a notch a step at a time" {
 test "a fast turn stops at a notch, and goes on after a quarter of a second" {
   var panel = encoder(Parameter { ..pan, initial: -14 })
   expect spin(edit panel, 29, 10ms) == [-13, -3] + List.filled(25, 0) + [10, 20]
+}
+
+test "a notch holds an encoder or a wheel for as long as it's declared to" {
+  (notch_hold, held) = each((0ms, 0), (30ms, 2), (31ms, 3), (1s, 99))
+  acceleration = Acceleration { notch_hold }
+  parameter = Parameter { ..pan, initial: -2 }
+  var knob = one_knob(:encoder(Encoder { acceleration }), parameter)
+  var wheel = one_knob(:wheel(Wheel { acceleration }), parameter)
+  wheel.drag("k", 0.0, 0s)
+  for n, value in [-1, 0] + List.filled(held, 0) + [10] {
+    knob.turn("k", 1, n * 10ms)
+    wheel.drag("k", F64(n + 1) * 15.0, n * 10ms)
+    expect knob.value("p") == value and wheel.value("p") == value
+  }
 }
 
 test "a slow click, or one the other way, leaves a notch that's holding" {
@@ -58,6 +72,20 @@ fn sweep(parameter: Parameter, pot: Pot) -> List<Int> {
 test "a notch takes up more of a pot's travel, and hides no value" {
   parameter = Parameter { name: "p", high: 5, notches: [5, 0, 2], notch_width: 2 }
   expect sweep(parameter, Pot { max_position: 11 }) == [0, 0, 0, 1, 2, 2, 2, 3, 4, 5, 5, 5]
+}
+
+test "a notch that's listed twice counts once" {
+  parameter = Parameter { name: "p", high: 3, notches: [2, 1, 2], notch_width: 1 }
+  expect sweep(parameter, Pot { max_position: 5 }) == [0, 1, 1, 2, 2, 3]
+}
+
+test "the default width is a 25th of the range, and shrinks past 25 notches" {
+  (count, width) = each((1, 40), (25, 40), (26, 38), (100, 10), (1001, 0))
+  parameter = Parameter { name: "p", high: 1000, notches: List.filled_by(count, n => n) }
+  values = sweep(parameter, Pot { max_position: 1000 + count * width })
+  for value in 0..=1000 {
+    expect values.count(seen => seen == value) == if value < count { 1 + width } else { 1 }
+  }
 }
 
 test "a center notch is in the middle of a MIDI pot" {
