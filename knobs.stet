@@ -175,6 +175,29 @@ pub fn Panel.feed(edit self, knob: Str, signals: Signals, at: Duration) -> ignor
     identical(self, old self)
   }
 
+  claim succeeds == (old @controls.get(knob) is some(:encoder(_)))
+
+  // The decoder sees every reading, in any bank. proved.stet says which of them are clicks.
+  claim if old @controls.get(knob) is some(:encoder(was)) {
+    @controls.get(knob) is some(:encoder(now)) and now.decoder == was.decoder.after(signals)
+  }
+
+  // One slow click is exactly one step, and a bounce is none.
+  claim if old @controls.get(knob) is some(:encoder(was))
+      and (old @board).setting_of(knob) is some(current) {
+    click = was.decoder.click_on(signals)
+    rules.steps_exactly(was.spin, click, at, current, @board.setting_of(knob)?.value())
+      and @controls.get(knob) is some(:encoder(now))
+      and rules.remembers(was.spin, now.spin, click, at)
+  }
+
+  // However fast it's turned, a bounded parameter never wraps.
+  claim if old @controls.get(knob) is some(:encoder(was))
+      and (old @board).setting_of(knob) is some(current)
+      and not current.parameter.wraps {
+    succeeds and rules.goes_with(was.decoder.click_on(signals), result)
+  }
+
   edit control = @controls.get(knob) else fail :unknown_knob(knob)
   :encoder(state) = edit control else fail :wrong_kind(knob)
   @turn(knob, state.decoder.read(signals), at)
@@ -195,16 +218,16 @@ pub fn Panel.turn(edit self, knob: Str, clicks: Int, at: Duration) -> ignorable 
     == (old @controls.get(knob) is some(:encoder(_)) and -1_000_000 <= clicks <= 1_000_000)
 
   // One slow click is exactly one step.
-  claim if clicks is -1 | 1
+  claim if succeeds
       and old @controls.get(knob) is some(:encoder(was))
-      and rules.is_slow(was.spin, at)
       and (old @board).setting_of(knob) is some(current) {
-    @board.setting_of(knob)?.value() == rules.next_value(current, clicks)
+    rules.steps_exactly(was.spin, clicks, at, current, @board.setting_of(knob)?.value())
+      and @controls.get(knob) is some(:encoder(now))
+      and rules.remembers(was.spin, now.spin, clicks, at)
   }
 
-  // Whether the next click is slow is judged from this one.
-  claim if succeeds and clicks != 0 and (old @board).target(knob) is not none {
-    @controls.get(knob) is some(:encoder(now)) and now.spin.last?.at == at
+  claim if old @controls.get(knob) is some(:encoder(was)) {
+    @controls.get(knob) is some(:encoder(now)) and now.decoder == was.decoder
   }
 
   // However fast it's turned, a bounded parameter never wraps.
@@ -230,6 +253,26 @@ pub fn Panel.drag(edit self, knob: Str, degrees: F64, at: Duration) -> ignorable
       and rules.is_only_knob(old @controls, @controls, knob)
   } else {
     identical(self, old self)
+  }
+
+  claim succeeds
+    == (old @controls.get(knob) is some(:wheel(_) | :dial(_)) and angle_of(degrees) is not none)
+
+  // The next move is measured from this angle.
+  claim if succeeds and (old @board).target(knob) is not none {
+    @controls[knob].angle() == angle_of(degrees)
+  }
+
+  // One slow click of a wheel is exactly one step, and what's left of the turn is kept for the
+  // next.
+  claim if old @controls.get(knob) is some(:wheel(was))
+      and (old @board).setting_of(knob) is some(current)
+      and angle_of(degrees) is some(to) {
+    clicks = was.travel_to(to) / drag.full_turn
+    rules.steps_exactly(was.spin, clicks, at, current, @board.setting_of(knob)?.value())
+      and @controls.get(knob) is some(:wheel(now))
+      and rules.remembers(was.spin, now.spin, clicks, at)
+      and clicks * drag.full_turn + now.carry == was.travel_to(to)
   }
 
   // Circling past the end never wraps a bounded parameter to its other extreme.

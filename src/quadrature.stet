@@ -62,6 +62,18 @@ pub fn Decoder.read(edit self, signals: Signals) -> Int {
   if travel is some(quarters) { quarters.sign() } else { 0 }
 }
 
+// A claim can't call `read`, since that edits the decoder. These two call it on a copy.
+pub fn Decoder.click_on(self, signals: Signals) -> Int {
+  var decoder = self
+  decoder.read(signals)
+}
+
+pub fn Decoder.after(self, signals: Signals) -> Decoder {
+  var decoder = self
+  _ = decoder.read(signals)
+  decoder
+}
+
 fn Decoder.travel_after(self, phase_change: Phase) -> Int? {
   quarters = try @travel
 

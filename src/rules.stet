@@ -58,9 +58,22 @@ pub spec fn reaches(state: PotState, position: Position, setting: Setting) -> Bo
   from <= setting.level <= to or to <= setting.level <= from
 }
 
-pub spec fn is_slow(spin: Spin, at: Duration) -> Bool {
+// A click is slow if it's the first, comes long after the last or before it, or goes the other way.
+pub spec fn is_slow(spin: Spin, click: Int, at: Duration) -> Bool {
   last = spin.last else return true
-  at - last.at >= spin.acceleration.slow
+  at - last.at >= spin.acceleration.slow or at < last.at or last.is_clockwise != (click > 0)
+}
+
+// With no click the value stays, and with one slow click it moves by exactly one step.
+pub spec fn steps_exactly(spin: Spin, clicks: Int, at: Duration, from: Setting, to: Int?) -> Bool {
+  if clicks == 0 { return to == from.value() }
+  if clicks is -1 | 1 and is_slow(spin, clicks, at) { to == next_value(from, clicks) }
+}
+
+// Whether the next click is slow is judged from the last one, and not from an input without any.
+pub spec fn remembers(before: Spin, after: Spin, clicks: Int, at: Duration) -> Bool {
+  if clicks == 0 { return after == before }
+  after.last is some(last) and last.at == at and last.is_clockwise == (clicks > 0)
 }
 
 // The value that's one step up or down.

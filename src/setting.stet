@@ -113,7 +113,7 @@ pub spec fn Parameter.allows(self, value: Int) -> Bool {
   @low <= value <= @high and (value - @low) % @step == 0
 }
 
-spec fn Setting.value_at(self, level: Level) -> Int { @parameter.low + level * @parameter.step }
+pub spec fn Setting.value_at(self, level: Level) -> Int { @parameter.low + level * @parameter.step }
 
 pub fn Setting.value(self) -> Int {
   claim @parameter.allows(result)

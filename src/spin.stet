@@ -1,6 +1,7 @@
 // Turns clicks into steps: one each while they're slow, and more as they get faster.
 
 import ./rescale { rescale }
+import ./rules
 import ./setting { Level, Setting, Steps }
 
 // So many clicks of the largest size still fit in an Int.
@@ -37,9 +38,8 @@ pub fn Spin.stop(edit self) { @last = none }
 // Takes clicks that arrived together, and returns the level that they ask for.
 pub fn Spin.turn(edit self, clicks: Clicks, at: Duration, setting: Setting) -> Level {
   claim if not setting.parameter.wraps { setting.goes_with(clicks, result) }
-
-  // Whether the next click is slow is judged from this one.
-  claim if clicks == 0 { @last == old @last } else { @last?.at == at }
+  claim rules.steps_exactly(old self, clicks, at, setting, setting.value_at(result))
+  claim rules.remembers(old self, self, clicks, at)
 
   if clicks == 0 { return setting.level }
   pace = @fast_pace(clicks, at)

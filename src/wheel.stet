@@ -1,6 +1,7 @@
 // A circular drag that clicks and accelerates like an encoder, such as a jog wheel or a touch ring.
 
 import ./drag { Angle, Drag, Leap, default_max_leap, full_turn, short_way }
+import ./rules
 import ./setting { Level, Setting }
 import ./spin { Acceleration, Spin, max_clicks }
 
@@ -29,9 +30,19 @@ pub fn WheelState.release(edit self) { self = WheelState(@wheel) }
 
 // Takes the pointer's angle, and returns the level that it asks for.
 pub fn WheelState.move(edit self, to: Angle, at: Duration, setting: Setting) -> Level {
+  spec clicks = (old self).travel_to(to) / full_turn
+
   claim if not setting.parameter.wraps { setting.goes_with(short_way(old @drag.angle, to), result) }
+  claim rules.steps_exactly(old @spin, clicks, at, setting, setting.value_at(result))
+  claim rules.remembers(old @spin, @spin, clicks, at)
+  claim clicks * full_turn + @carry == (old self).travel_to(to)
 
   travel = @carry + @drag.move(to) * @wheel.clicks_per_turn
   @carry = travel % full_turn
   @spin.turn(travel / full_turn, at, setting)
+}
+
+// How far it is from its last click once the pointer is at this angle, in the units of `carry`.
+pub spec fn WheelState.travel_to(self, to: Angle) -> Int {
+  @carry + @drag.swing_to(to) * @wheel.clicks_per_turn
 }
