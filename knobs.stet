@@ -52,6 +52,12 @@ pub type Panel { board: Board, controls: Map<Text, Control> }
     }
   }
 
+// This lets the laws in proved.stet say where a pot is.
+internal spec fn Panel.pot(self, knob: Str) -> pot.PotState? {
+  :pot(state) = try @controls.get(knob) else return none
+  state
+}
+
 // The first bank starts out selected.
 pub fn Panel.new(parameters: [Parameter], knobs: [Knob], banks: [Bank]) -> Panel fails Problem {
   claim if succeeds {
@@ -113,6 +119,10 @@ pub fn Panel.select_bank(edit self, bank: Str) fails Problem {
 // What to show for a knob that has a ring of so many lights, or none if the current bank gives it
 // no parameter.
 pub fn Panel.show(self, knob: Str, lights: Size = 0) -> Indicator? fails Problem {
+  claim if succeeds {
+    result?.parameter == @board.target(knob) and result?.value == @board.setting_of(knob)?.value()
+  }
+
   control = @controls.get(knob) else fail :unknown_knob(knob)
   current = try @board.setting_of(knob)
   aim = if control is :pot(state) { state.aim(current) } else { some(current.level) }
@@ -140,6 +150,24 @@ pub fn Panel.move_pot(edit self, knob: Str, position: Int) -> ignorable Change? 
     } else if was.position is some(from) and (position - from).abs() > was.pot.jitter {
       @board.setting_of(knob)?.level == points_at(was.pot, position, current)
     }
+  }
+
+  // A first reading changes nothing, and nor does a reading of a pot at rest that could be jitter.
+  claim if succeeds and old @controls.get(knob) is some(:pot(was)) {
+    if was.position is not some(from) {
+      result is none
+    } else if (position - from).abs() <= was.pot.jitter
+        and rules.is_at_rest(was, (old @board).setting_of(knob)?.level) {
+      result is none
+        and @controls.get(knob) is some(:pot(now))
+        and now.heading is none
+        and (now.position == from or now.position == position)
+    }
+  }
+
+  // Any later change to the value puts the pot at rest.
+  claim if succeeds and @controls.get(knob) is some(:pot(now)) and now.heading is some(heading) {
+    @board.setting_of(knob)?.level == heading.level
   }
 
   // The next move is judged from this position, unless it could be jitter.

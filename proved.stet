@@ -1,5 +1,6 @@
 // Laws about several calls. Each is a function that makes the calls, and is only here to be proved.
 
+import ./knobs { Panel, Position }
 import ./src/quadrature { Decoder, Detents, signals_at }
 
 // How a shaft seems to move between two readings, in quarters of a cycle. Bounce is any amount of
@@ -25,4 +26,74 @@ pub fn clicks_follow_the_shaft(detents: Detents, start: u8, motions: [Motion]) -
   }
 
   true
+}
+
+// What can happen around a pot that nobody touches. A reading that's outside its jitter is skipped.
+pub type Event = reading(Position) | preset(Text, Int) | bank(Text)
+
+// The pot was last seen among the positions from `low` to `high`, which are within its jitter.
+spec fn rests_among(panel: Panel, knob: Str, low: Int, high: Int) -> Bool {
+  panel.pot(knob) is some(state)
+    and state.position is some(position)
+    and low <= position <= high <= low + state.pot.jitter
+}
+
+// After a new bank, a pot that nobody touches leaves every value alone, wherever it is.
+pub fn pot_rests_after_a_new_bank(
+  take panel: Panel,
+  knob: Str,
+  bank: Str,
+  low: Position,
+  high: Position,
+  events: [Event],
+) -> Bool {
+  proved require rests_among(panel, knob, low, high) and bank != panel.bank()
+  claim if succeeds { result }
+
+  panel.select_bank(bank)
+  stays_at_rest(edit panel, knob, low, high, events)
+}
+
+fn stays_at_rest(edit panel: Panel, knob: Str, low: Int, high: Int, events: [Event]) -> Bool {
+  proved require rests_among(panel, knob, low, high) and panel.pot(knob)?.heading is none
+  claim if succeeds { result }
+
+  for event in events {
+    invariant rests_among(panel, knob, low, high) and panel.pot(knob)?.heading is none
+
+    match event {
+      :reading(position) => if low <= position <= high {
+        if panel.move_pot(knob, position) is not none { return false }
+      }
+      :preset(parameter, value) => panel.set(parameter, value)
+      :bank(bank) => panel.select_bank(bank)
+    }
+  }
+
+  true
+}
+
+// The same holds after a preset that changes the pot's value, whatever the pot did just before.
+pub fn pot_rests_after_a_preset(
+  take panel: Panel,
+  knob: Str,
+  value: Int,
+  before: Position,
+  after: Position,
+  low: Position,
+  high: Position,
+  events: [Event],
+) -> Bool {
+  proved require rests_among(panel, knob, low, high)
+    and low <= before <= high
+    and low <= after <= high
+  claim if succeeds { result }
+
+  panel.move_pot(knob, before)
+  shown = panel.show(knob) else return true
+  if shown.value == value { return true }
+  panel.set(shown.parameter, value)
+  prove rests_among(panel, knob, low, high)
+  if panel.move_pot(knob, after) is not none { return false }
+  stays_at_rest(edit panel, knob, low, high, events)
 }

@@ -15,6 +15,7 @@ pub type Board {
   pub readonly bank: Text,
 }
   claim @banks.has(@bank)
+  claim every name, setting in @settings { setting.parameter.name == name }
 
 pub fn Board.new(parameters: [Parameter], knobs: [Text], banks: [Bank]) -> Board fails Problem {
   claim if succeeds { result.starts_as(parameters, banks) }

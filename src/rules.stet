@@ -58,6 +58,12 @@ pub spec fn reaches(state: PotState, position: Position, setting: Setting) -> Bo
   from <= setting.level <= to or to <= setting.level <= from
 }
 
+// Since its last reading the bank has changed, or something else has changed its value.
+pub spec fn is_at_rest(state: PotState, level: Int?) -> Bool {
+  heading = state.heading else return true
+  level != heading.level
+}
+
 // A click is slow if it's the first, comes long after the last or before it, or goes the other way.
 pub spec fn is_slow(spin: Spin, click: Int, at: Duration) -> Bool {
   last = spin.last else return true
