@@ -1,13 +1,38 @@
 // Whole sessions on a panel whose knobs share parameters, beside a model that follows the spec's
 // words and calls nothing of the package's.
 
-import knobs { Bank, Dial, Encoder, Hint, Knob, Panel, Parameter, Pot, Signals, Takeover, Wheel }
+import knobs {
+  Acceleration, Bank, Dial, Encoder, Hint, Knob, Panel, Parameter, Pot, Signals, Takeover, Wheel,
+}
 
 // Each parameter has ten values, so that knobs often meet them.
 type Digit = Int where 0 <= it <= 9
 type Name = gain | pan | hue
 type Page = first | second
 type Fader = left | right
+
+type Touch = wheel | dial
+
+// Time goes in ticks. Clicks that are none apart are at full speed, and two apart are slow.
+const tick = 45ms
+const long_pause = 20
+const acceleration = Acceleration { fast: 0s, slow: 2 * tick, notch_hold: 3 * tick }
+
+// The ticks since the last step. The clock may go back.
+table Gap | ticks: Int {
+  at_once | 0
+  brisk   | 1
+  slow    | 2
+  back    | -1
+}
+
+// A click of the wheel is 30 degrees.
+table Arc | degrees: Int {
+  click   | 30
+  most    | 20
+  part    | 10
+  leap    | 130
+}
 
 type Small = Int where 0 <= it <= 2
 type Nudge = Int where -2 <= it <= 2
@@ -38,6 +63,15 @@ type Step =
   | click(Bool, Digit)
   | drag_wheel(Bool)
   | drag_dial(Bool)
+  // Clicks that may be fast, each after the same gap. There's one more of them than the number.
+  | spin(Bool, Gap, Small)
+  // A finger goes on round a knob, and stays there until it's lifted.
+  | circle(Touch, Bool, Arc, Gap)
+  | lift(Touch)
+
+fn sign(is_clockwise: Bool) -> Int {
+  if is_clockwise { 1 } else { -1 }
+}
 
 fn assignments(page: Page) -> List<(Text, Text)> {
   match page {
@@ -51,6 +85,7 @@ fn new_panel(setup: Setup) -> Panel {
     name: name.name,
     high: 9,
     wraps: name == :hue,
+    fastest_click: 5,
     notches: [notch_of(name)],
     notch_width: setup.notch_width,
   })
@@ -59,8 +94,8 @@ fn new_panel(setup: Setup) -> Panel {
   controls = [
     Knob { name: "left", kind: :pot(Pot { ..pot, takeover: setup.takeover }) },
     Knob { name: "right", kind: :pot(pot) },
-    Knob { name: "encoder", kind: :encoder(Encoder {}) },
-    Knob { name: "wheel", kind: :wheel(Wheel { clicks_per_turn: 12 }) },
+    Knob { name: "encoder", kind: :encoder(Encoder { acceleration }) },
+    Knob { name: "wheel", kind: :wheel(Wheel { clicks_per_turn: 12, acceleration }) },
     Knob { name: "dial", kind: :dial(Dial { sweep: 30 * setup.max_position() }) },
   ]
 
@@ -70,8 +105,9 @@ fn new_panel(setup: Setup) -> Panel {
   }))
 }
 
-// The model is only asked where the hand is.
-fn perform(edit panel: Panel, model: Model, step: Step, at: Duration) {
+// The model is only asked for the time, and where the hand is.
+fn perform(edit panel: Panel, model: Model, step: Step) {
+  at = (model.now + long_pause) * tick
   match step {
     :select(page) => panel.select_bank(page.name)
     :preset(name, value) => panel.set(name.name, value)
@@ -80,6 +116,16 @@ fn perform(edit panel: Panel, model: Model, step: Step, at: Duration) {
     :click(is_clockwise, bounces) => click(edit panel, is_clockwise, bounces, at)
     :drag_wheel(is_clockwise) => stroke(edit panel, "wheel", is_clockwise, at)
     :drag_dial(is_clockwise) => stroke(edit panel, "dial", is_clockwise, at)
+    :spin(is_clockwise, gap, more) => for n in 1..=more + 1 {
+      click(edit panel, is_clockwise, 1, (model.now + n * gap.ticks) * tick)
+    }
+    :circle(touch, is_clockwise, arc, gap) => {
+      angle = model.angles[Int(touch)]
+      for degrees in [angle, angle + sign(is_clockwise) * arc.degrees] {
+        panel.drag(touch.name, F64(degrees), (model.now + gap.ticks) * tick)
+      }
+    }
+    :lift(touch) => panel.release(touch.name)
   }
 }
 
@@ -100,6 +146,7 @@ fn click(edit panel: Panel, is_clockwise: Bool, bounces: Int, at: Duration) {
 
 // Drags by 30 degrees, across the angle where the numbers start again.
 fn stroke(edit panel: Panel, knob: Str, is_clockwise: Bool, at: Duration) {
+  panel.release(knob)
   panel.drag(knob, if is_clockwise { 350.0 } else { 20.0 }, at)
   panel.drag(knob, if is_clockwise { 20.0 } else { 350.0 }, at)
   panel.release(knob)
@@ -110,11 +157,20 @@ type Move { direction: Int, left_value: Int }
 
 type Slider { reading: Int = 0, seen_at: Int? = none, last_move: Move? = none }
 
+// The last click of the encoder or the wheel, and when one last wasn't held at a notch.
+type Click { at: Int, direction: Int, moved_at: Int }
+
 type Model {
   setup: Setup,
   page: Page = :first,
   values: [Int; 3] = [0; 3],
   sliders: [Slider; 2] = [Slider {}; 2],
+  now: Int = 0,
+  last_clicks: Map<Text, Click> = Map(),
+  angles: [Int; 2] = [0; 2],
+  // These are in degrees, from the wheel's last click and from the dial's low end.
+  wheel_turned: Int = 0,
+  dial_place: Int? = none,
 }
 
 fn Model.target(self, knob: Str) -> Name? {
@@ -132,9 +188,21 @@ fn Model.perform(edit self, step: Step) {
     :preset(name, value) => @values[Int(name)] = value
     :slide(fader, position) => @read(fader, position)
     :nudge(fader, by) => @read(fader, @nudged(fader, by))
-    :click(is_clockwise, _) => @step("encoder", is_clockwise)
-    :drag_wheel(is_clockwise) => @step("wheel", is_clockwise)
-    :drag_dial(is_clockwise) => @turn_dial(is_clockwise)
+    :click(is_clockwise, _) => {
+      @now += long_pause
+      @click("encoder", sign(is_clockwise))
+    }
+    :drag_wheel(is_clockwise) => @stroke(:wheel, is_clockwise)
+    :drag_dial(is_clockwise) => @stroke(:dial, is_clockwise)
+    :spin(is_clockwise, gap, more) => for _ in 0..=more {
+      @now += gap.ticks
+      @click("encoder", sign(is_clockwise))
+    }
+    :circle(touch, is_clockwise, arc, gap) => {
+      @now += gap.ticks
+      @circle(touch, sign(is_clockwise) * arc.degrees)
+    }
+    :lift(touch) => @lift(touch)
   }
 }
 
@@ -142,6 +210,8 @@ fn Model.select(edit self, page: Page) {
   if page == @page { return }
   @page = page
   for edit slider in @sliders { slider.last_move = none }
+  @last_clicks.clear()
+  for touch in Touch.all { @lift(touch) }
 }
 
 fn Model.nudged(self, fader: Fader, by: Int) -> Int {
@@ -216,20 +286,66 @@ fn glide(start: Int, from: Int, to: Int) -> Int {
   value
 }
 
-fn Model.step(edit self, knob: Str, is_clockwise: Bool) {
+fn Model.click(edit self, knob: Str, direction: Int) {
   name = @target(knob) else return
-  edit value = @values[Int(name)]
-  next = value + if is_clockwise { 1 } else { -1 }
-  if 0 <= next <= 9 { value = next } else if name == :hue { value = 9 - value }
+  last = @last_clicks.get(knob) else Click { at: @now - long_pause, direction, moved_at: 0 }
+  gap = if last.direction == direction { @now - last.at } else { long_pause }
+  is_held = gap is 0 | 1 and @values[Int(name)] == notch_of(name) and @now - last.moved_at < 3
+  moved_at = if is_held { last.moved_at } else { @now }
+  @last_clicks[knob] = Click { at: @now, direction, moved_at }
+  if is_held { return }
+
+  // Half of full speed gives a quarter of the four extra steps.
+  for _ in 0..if gap == 0 { 5 } else if gap == 1 { 2 } else { 1 } {
+    @step(name, direction)
+    if @values[Int(name)] == notch_of(name) { return }
+  }
 }
 
-// A drag starts in the middle of its value's travel.
-fn Model.turn_dial(edit self, is_clockwise: Bool) {
-  name = @target("dial") else return
-  travel = @travel(name)
+fn Model.step(edit self, name: Name, direction: Int) {
   edit value = @values[Int(name)]
-  middle = travel.count(n => n < value) + (travel.count(n => n == value) - 1) / 2
-  value = travel.get(middle + if is_clockwise { 1 } else { -1 }) else value
+  if 0 <= value + direction <= 9 { value += direction } else if name == :hue { value = 9 - value }
+}
+
+fn Model.stroke(edit self, touch: Touch, is_clockwise: Bool) {
+  @now += long_pause
+  @lift(touch)
+  @circle(touch, sign(is_clockwise) * 30)
+  @lift(touch)
+}
+
+fn Model.lift(edit self, touch: Touch) {
+  match touch {
+    :wheel => {
+      @wheel_turned = 0
+      _ = @last_clicks.swap_remove("wheel")
+    }
+    :dial => @dial_place = none
+  }
+}
+
+fn Model.circle(edit self, touch: Touch, degrees: Int) {
+  @angles[Int(touch)] += degrees
+  name = @target(touch.name) else return
+  turned = if degrees.abs() > 120 { 0 } else { degrees }
+  if touch == :dial { return @turn_dial(name, turned) }
+
+  @wheel_turned += turned
+  if @wheel_turned.abs() >= 30 {
+    @click("wheel", turned.sign())
+    @wheel_turned -= 30 * turned.sign()
+  }
+}
+
+// A drag starts in the middle of its value's travel, and again there if the value has been changed.
+fn Model.turn_dial(edit self, name: Name, degrees: Int) {
+  travel = @travel(name)
+  value = @values[Int(name)]
+  var place = 30 * (travel.count(n => n < value) + (travel.count(n => n == value) - 1) / 2)
+  if @dial_place is some(last) and travel[(last + 15) / 30] == value { place = last }
+  place = (place + degrees).clamp(0, 30 * @setup.max_position())
+  @dial_place = place
+  @values[Int(name)] = travel[(place + 15) / 30]
 }
 
 fn Model.hint(self, fader: Fader) -> Hint? {
@@ -242,8 +358,8 @@ fn Model.hint(self, fader: Fader) -> Hint? {
 
 fn compare(setup: Setup, steps: [Step]) {
   var panel = new_panel(setup), model = Model { setup }
-  for n, step in steps {
-    perform(edit panel, model, step, n * 1s)
+  for step in steps {
+    perform(edit panel, model, step)
     model.perform(step)
     for name in Name.all { expect panel.value(name.name) == model.values[Int(name)] }
     for fader in Fader.all { expect panel.show(fader.name)?.hint == model.hint(fader) }
