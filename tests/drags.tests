@@ -22,6 +22,11 @@ test "an angle means the same whatever turn it's written in" {
   expect follow(edit panel, [345.0, -1e-20, 15.0, -330.0, 765.0]) == [80, 81, 82, 83, 84]
 }
 
+test "an angle is rounded to the nearest thousandth of a degree" {
+  var panel = wheel()
+  expect follow(edit panel, [0.0, 14.9994, 14.9996]) == [80, 80, 81]
+}
+
 test "a finger that trembles at a click doesn't make the value flicker" {
   var panel = wheel()
   expect follow(edit panel, [0.0, 15.5, 14.5, 15.5, 14.0]) == [80, 81, 81, 81, 81]
@@ -116,6 +121,11 @@ test "a parameter that wraps follows a dial round and round" {
   var panel = dial(Parameter { name: "p", high: 359, wraps: true, initial: 350 })
   expect follow(edit panel, [0.0, 9.0, 9.6, 20.0, 140.0, 260.0, 0.0, 270.0])
     == [350, 359, 0, 10, 130, 250, 350, 260]
+}
+
+test "a declared sweep holds for a parameter that wraps, even if one move goes round it twice" {
+  var panel = one_knob(:dial(Dial { sweep: 50 }), Parameter { name: "p", high: 9, wraps: true })
+  expect follow(edit panel, [0.0, 15.0, 125.0, 5.0]) == [0, 3, 5, 1]
 }
 
 test "a drag goes on from a value that was set in the middle of it" {

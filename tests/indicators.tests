@@ -23,6 +23,21 @@ test "an indicator shows the value, and where the pot points" {
   }
 }
 
+test "an indicator measures from the low end, whatever the step" {
+  gain = Parameter { name: "p", low: -60, high: 12, step: 3, initial: -6, ring: :bar_from(-42) }
+  var panel = one_knob(:pot(Pot {}), Parameter { ..gain, notches: [0] })
+  panel.move_pot("k", 127)
+  expect panel.show("k", 5) == Indicator {
+    parameter: "p",
+    value: -6,
+    fraction: 0.75,
+    knob_fraction: 1.0,
+    hint: :turn_counterclockwise,
+    is_on_notch: false,
+    ring: [false, true, true, true, false],
+  }
+}
+
 test "a pot's hint leads to the value, and changes with a preset" {
   var panel = one_knob(:pot(Pot { max_position: 100 }))
   expect hint(panel) == :unknown and panel.show("k")?.knob_fraction is none

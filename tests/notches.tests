@@ -48,6 +48,18 @@ test "a slow click, or one the other way, leaves a notch that's holding" {
   expect panel.turn("k", click, at)?.to == click
 }
 
+test "clicks that arrive together pass a notch if they're slow, and are held there if they're fast" {
+  var panel = encoder(Parameter { ..pan, initial: -2 })
+  expect panel.turn("k", 3, 0s)?.to == 1
+  expect panel.turn("k", -1, 1s)?.to == 0
+  expect panel.turn("k", -3, 1030ms) is none
+}
+
+test "a fast turn can't go all the way round and past the notch that it left" {
+  var panel = encoder(Parameter { ..pan, wraps: true, fastest_click: 150, initial: -1 })
+  expect spin(edit panel, 40, 10ms) == List.filled(40, 0)
+}
+
 test "a fast turn stops at the nearest notch, however they were listed" {
   var panel = encoder(Parameter { ..pan, initial: 12, notches: [2, 30, 5, 3, 5] })
   expect spin(edit panel, -2, 10ms) == [11, 5]
@@ -75,8 +87,8 @@ test "a notch takes up more of a pot's travel, and hides no value" {
 }
 
 test "a notch that's listed twice counts once" {
-  parameter = Parameter { name: "p", high: 3, notches: [2, 1, 2], notch_width: 1 }
-  expect sweep(parameter, Pot { max_position: 5 }) == [0, 1, 1, 2, 2, 3]
+  parameter = Parameter { name: "p", high: 3, notches: [2, 1, 2], notch_width: 2 }
+  expect sweep(parameter, Pot { max_position: 7 }) == [0, 1, 1, 1, 2, 2, 2, 3]
 }
 
 test "the default width is a 25th of the range, and shrinks past 25 notches" {
