@@ -16,6 +16,11 @@ pub type Board {
 }
   claim @banks.has(@bank)
   claim every name, setting in @settings { setting.parameter.name == name }
+  claim every _, assigned in @banks { are_declared(assigned, @settings) }
+
+spec fn are_declared(assigned: Map<Text, Text>, settings: Map<Text, Setting>) -> Bool {
+  every _, parameter in assigned { settings.has(parameter) }
+}
 
 pub fn Board.new(parameters: [Parameter], knobs: [Text], banks: [Bank]) -> Board fails Problem {
   claim if succeeds { result.starts_as(parameters, banks) }
@@ -31,10 +36,12 @@ pub fn Board.new(parameters: [Parameter], knobs: [Text], banks: [Bank]) -> Board
   var declared = Map<Text, Map<Text, Text>>()
   for at, bank in banks {
     invariant has_banks(declared, banks[..at])
+    invariant every _, assigned in declared { are_declared(assigned, settings) }
 
     var assigned = Map<Text, Text>()
     for done, (knob, parameter) in bank.assignments {
       invariant has_just(assigned, bank.assignments[..done])
+      invariant are_declared(assigned, settings)
 
       if not known_knobs.has(knob) { fail :unknown_knob(knob) }
       if not settings.has(parameter) { fail :unknown_parameter(parameter) }
@@ -95,14 +102,17 @@ pub fn Board.select(edit self, bank: Str) fails Problem {
 pub fn Board.target(self, knob: Str) -> read Text? { @banks[@bank].get(knob) }
 
 pub fn Board.setting_of(self, knob: Str) -> read Setting? {
-  @settings.get(try @target(knob)) else panic("only a declared parameter is assigned")
+  claim never panics
+
+  @settings[try @target(knob)]
 }
 
 // This is the only way for a knob to change a value.
 pub fn Board.apply(edit self, knob: Str, level: Level) -> Change? {
-  name = copy @target(knob) else panic("only an assigned knob asks for a level")
-  edit current = @settings.get(name) else panic("only a declared parameter is assigned")
-  if level > current.top { panic("a knob only asks for a level that its parameter has") }
+  proved require @setting_of(knob) is some(setting) and level <= setting.top
+
+  name = copy @banks[@bank][knob]
+  edit current = @settings[name]
   if level == current.level { return none }
   from = current.value()
   current.move_to(level)
