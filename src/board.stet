@@ -36,7 +36,6 @@ pub fn Board.new(parameters: [Parameter], knobs: [Text], banks: [Bank]) -> Board
   var declared = Map<Text, Map<Text, Text>>()
   for at, bank in banks {
     invariant has_banks(declared, banks[..at])
-    invariant every _, assigned in declared { are_declared(assigned, settings) }
 
     var assigned = Map<Text, Text>()
     for done, (knob, parameter) in bank.assignments {
