@@ -74,6 +74,7 @@ pub fn Panel.new(parameters: [Parameter], knobs: [Knob], banks: [Bank]) -> Panel
 pub fn Panel.value(self, parameter: Str) -> Int fails Problem {
   claim succeeds == @board.settings.has(parameter)
   claim if succeeds { @board.settings[parameter].parameter.allows(result) }
+  claim if succeeds { result == @board.settings[parameter].value() }
 
   current = @board.settings.get(parameter) else fail :unknown_parameter(parameter)
   current.value()
