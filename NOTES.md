@@ -19,17 +19,18 @@
 5. Circling past the end never wraps a bounded parameter to its other extreme.
 6. A value is always one that I declared: within its range, and on a step.
 7. A knob changes only the parameter that it's assigned in the current bank.
-8. A pot that nobody touches leaves its value alone. A new bank puts it at rest, and so does a value that something else has changed. It then changes nothing, at any position, until it's more than `jitter` from where it rested.
+8. A pot that nobody touches leaves its value alone. A new bank puts it at rest, and so does a value that something else has changed. It then changes nothing, at any position, while its readings and its marker are all within `jitter` of one another.
 
 ## Other rules
 - Several knobs may share a parameter. A pot is out of step whenever a preset or another knob has moved the value away from it.
 - Pots and encoder signals are followed even in a bank that gives them no parameter.
-- A new bank ends every drag and makes the next click slow. Selecting the current bank does nothing.
+- A new bank ends every drag and makes the next click slow, and a release does so for its own knob. Either forgets a turn of less than a click or a step. Selecting the current bank does nothing.
 - A click whose time is earlier than the last one's is slow.
 - Clicks that arrive together share the time since the last. `turn` takes up to a million at once.
 - A repeated position changes nothing, even in jump mode. Jitter doesn't move a pot's marker or hint either, unless it reads an end.
 - A pot runs from `low` to `high` even for a parameter that wraps, and its hint never points across that seam.
 - What a dial is turned past a bounded end is forgotten, so turning back has an effect at once.
 - Angles are rounded to a thousandth of a degree.
+- A notch that's listed twice counts once.
 - With more than 25 notches, the default `notch_width` shrinks so that together they take at most half of the travel.
 - A ring always has at least one light on.

@@ -71,6 +71,8 @@ An input returns a `Change { parameter, from, to }`, or none if no value changed
 - `:glide` moves the value at once, at half or twice the pot's speed, until they meet.
 - `:jump` sets the value as soon as the pot moves.
 
+**Jitter.** A pot ignores a reading that's within `jitter` of where it was last seen, unless that continues its last turn. After a new bank, or once something else has changed its value, it's at rest and ignores them all, even at an end.
+
 Pass in each pot's position at start-up if you can, since its first reading only says where it is. Poll an encoder fast enough to see every change, since a click in which both signals change at once is dropped.
 
 ## The rest of a panel
@@ -85,12 +87,22 @@ An unknown name, a bad declaration or an input that's out of range fails with a 
 ## What's proved
 - Switching banks never changes a value.
 - In pickup mode, a pot changes nothing until it reaches or crosses the value. Once it does, by a move larger than its `jitter`, the value goes to where it points. Outside jump mode, a value never moves against the pot.
-- One slow click that's passed to `turn` is exactly one step, or none at a bounded end.
-- The decoder reports one click for each detent that the shaft arrives at, and no others, however the contacts bounce, as long as it sees one signal change at a time.
-- No click or drag moves a bounded parameter against the direction of the turn, so it never wraps.
+- A pot's first reading changes nothing. After a new bank, or a preset that its next reading finds has changed its value, a pot that nobody touches leaves the value alone, at any position and with any takeover. "Nobody touches" means that its readings, and the position where it was last seen, are all within `jitter` of one another. NOTES.md has the three cases outside this in which noise can move a value.
+- One slow click is exactly one step, or none at a bounded end, whether it comes from `feed`, `turn` or a wheel. An input without a click changes neither the value nor the speed. A wheel clicks as its angles add up, and loses no part of a move that's within `max_leap`.
+- The decoder reports one click for each detent that the shaft arrives at, and no others, however the contacts bounce, as long as it sees one signal change at a time. `feed` gives it every reading, in any bank.
+- No signal, click or drag moves a bounded parameter against the direction of the turn, so it never wraps.
 - A value is always within its range, and on a step.
-- A knob changes only the value of its parameter in the current bank, and the `Change` says exactly how. An input that's refused changes nothing.
+- A knob changes only the value of its parameter in the current bank, and the `Change` says exactly how. `set` changes only the value that it names. A call that's refused changes nothing.
+- A release or a new bank leaves nothing of a turn or a drag: no speed, no angle, and no part of a click or a step.
+- A panel starts with the parameters, initial values and assignments that were declared, and each knob keeps its declared options. Each notch counts once, and by default the notches take at most half of the travel.
+- No arithmetic, index or lookup in the package can fail, and it has no checks that could panic at run time.
 
-These are only tested, by examples, generated inputs and a model: passing the decoder's clicks from `feed` to `turn`, reading degrees as an angle, one click of a wheel being one step, building and looking up a bank's assignments, which value a pot points at between its ends, the acceleration curve, notches, jitter, the speed of a glide, rings and hints.
+## What's only tested
+- Which declarations are accepted, and which `Problem` a refusal gives.
+- Reading degrees as an angle, and which value a pot points at between its ends. The proofs above take both as given.
+- How far a dial moves its value, the speed of a glide, and that a jump pot leaps.
+- Which small moves count as a turn while a pot isn't at rest.
+- The acceleration curve, several clicks at once, stopping at a notch, `notch_hold`, and the default widths and speeds.
+- Rings, fractions and hints.
 
-No arithmetic or index in the package can fail. That an assigned parameter exists, and that a knob asks for a value in its range, are checked on every call.
+The tests are examples, generated inputs, and a model that runs whole sessions with fast clicks, bounce, jitter, each takeover, wide notches and drags.
