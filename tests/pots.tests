@@ -188,3 +188,30 @@ test "a nudge that's smaller than the jitter counts once noise adds to it" {
   panel.set("p", 10)
   expect follow(edit panel, [53]) == [53]
 }
+
+// The turn ends by falling back to 48, which is too little to tell from jitter.
+fn fallen_back(takeover: Takeover) -> Panel {
+  var panel = noisy_fader(takeover)
+  expect follow(edit panel, [80, 20, 50, 48]) == [80, 20, 50, 50]
+  panel
+}
+
+test "noise doesn't finish a turn after a new bank or a preset" {
+  var panel = fallen_back(each(Takeover.all))
+  value = each(49, 90)
+  panel.set("p", value)
+  if each(true, false) {
+    panel.select_bank("idle")
+    panel.select_bank("main")
+  }
+
+  expect follow(edit panel, [48, 47, 46, 48]) == [value, value, value, value]
+}
+
+test "noise doesn't finish a steady turn that was made while the pot had no parameter" {
+  var panel = noisy_fader(each(Takeover.all))
+  panel.select_bank("idle")
+  for position in 0..=32 { panel.move_pot("k", position) }
+  panel.select_bank("main")
+  expect follow(edit panel, [32, 33, 34]) == [80, 80, 80]
+}
