@@ -97,3 +97,34 @@ pub fn pot_rests_after_a_preset(
   if panel.move_pot(knob, after) is not none { return false }
   stays_at_rest(edit panel, knob, low, high, events)
 }
+
+// However a pot was moved before its last reading, it leaves every value alone after a new bank,
+// for as long as nobody touches it and it's out of step. This doesn't trust the pot's marker.
+pub fn pot_rests_after_any_turn(
+  take panel: Panel,
+  knob: Str,
+  last: Position,
+  bank: Str,
+  low: Position,
+  high: Position,
+  events: [Event],
+) -> Bool {
+  proved require panel.pot(knob) is some(state) and low <= last <= high <= low + state.pot.jitter
+  proved require bank != panel.bank()
+  claim if succeeds { result }
+
+  panel.move_pot(knob, last)
+  panel.select_bank(bank)
+  for event in events {
+    match event {
+      :reading(position) => if low <= position <= high {
+        if panel.show(knob)?.hint == :in_step { return true }
+        if panel.move_pot(knob, position) is not none { return false }
+      }
+      :preset(parameter, value) => panel.set(parameter, value)
+      :bank(next) => panel.select_bank(next)
+    }
+  }
+
+  true
+}

@@ -1,6 +1,6 @@
 // What has to hold for any parameter and any knob, however oddly they're declared.
 
-import knobs { Kind, Panel, Parameter, Pot, Signals }
+import knobs { Kind, Panel, Parameter, Pot, Signals, Takeover }
 import ./helpers { one_knob }
 
 type Shape {
@@ -89,5 +89,41 @@ test "a glide never moves a value more than twice as far as the pot" (
   for n, position in positions {
     change = panel.move_pot("k", position) else continue
     expect (change.to - change.from).abs() <= 2 * (Int(position) - positions[n - 1]).abs()
+  }
+}
+
+type Jitter = Int where 1 <= it <= 5
+type Move = Int where -8 <= it <= 8
+type Handover = preset | new_bank | from_idle_bank
+
+test "whatever a pot did before, its noise leaves a value that it's out of step with alone" (
+  takeover: Takeover,
+  jitter: Jitter,
+  start: u8,
+  moves: List<Move>,
+  handover: Handover,
+  value: u8,
+  band: u8,
+  noise: List<u8>,
+) {
+  parameter = Parameter { name: "p", high: 31 }
+  var panel = one_knob(:pot(Pot { max_position: 31, takeover, jitter }), parameter)
+  if handover == :from_idle_bank { panel.select_bank("idle") }
+  var position = Int(start % 32)
+  for move in [0] + moves {
+    position = (position + move).clamp(0, 31)
+    panel.move_pot("k", position)
+  }
+
+  if handover == :preset and panel.value("p") == value % 32 { return }
+  if handover == :new_bank { panel.select_bank("idle") }
+  panel.set("p", value % 32)
+  panel.select_bank("main")
+  if panel.show("k")?.hint == :in_step { return }
+
+  // The readings from here on, and the last one, are all within `jitter` of one another.
+  low = position - band % (jitter + 1)
+  for offset in noise {
+    expect panel.move_pot("k", (low + offset % (jitter + 1)).clamp(0, 31)) is none
   }
 }
