@@ -71,7 +71,7 @@ An input returns a `Change { parameter, from, to }`, or none if no value changed
 - `:glide` moves the value at once, at half or twice the pot's speed, until they meet.
 - `:jump` sets the value as soon as the pot moves.
 
-**Jitter.** A pot ignores a reading that's within `jitter` of where it was last seen, unless that continues its last turn. After a new bank, or once something else has changed its value, it's at rest and ignores them all, even at an end.
+**Jitter.** A pot has a marker, which follows its readings but ignores one that's within `jitter` of it, unless that continues its last turn. Hints, and whether it has reached or crossed a value, go by the marker. After a new bank, or once a reading finds that something else has changed its value, it's at rest and ignores them all, even at an end. If it's out of step, it also ignores jitter about the reading that it was left at.
 
 Pass in each pot's position at start-up if you can, since its first reading only says where it is. Poll an encoder fast enough to see every change, since a click in which both signals change at once is dropped.
 
@@ -86,8 +86,9 @@ An unknown name, a bad declaration or an input that's out of range fails with a 
 
 ## What's proved
 - Switching banks never changes a value.
-- In pickup mode, a pot changes nothing until it reaches or crosses the value. Once it does, by a move larger than its `jitter`, the value goes to where it points. Outside jump mode, a value never moves against the pot.
-- A pot's first reading changes nothing. After a new bank, or a preset that its next reading finds has changed its value, a pot that nobody touches leaves the value alone, at any position and with any takeover. "Nobody touches" means that its readings, and the position where it was last seen, are all within `jitter` of one another. NOTES.md has the three cases outside this in which noise can move a value.
+- In pickup mode, a pot changes nothing until it reaches or crosses the value. Once it does, with a reading that's more than `jitter` from both its marker and its last reading, the value goes to where it points. Outside jump mode, a value never moves against the pot.
+- A pot's first reading changes nothing. After a new bank, or a preset that its next reading finds has changed its value, a pot that nobody touches leaves the value alone, at any position and with any takeover. "Nobody touches" means that its readings and its marker are all within `jitter` of one another. After a new bank, and for as long as it's out of step, its last reading can stand in for its marker, so it doesn't matter how it was turned before. NOTES.md has the cases outside this in which noise can move a value.
+- A pot's hint is `:in_step` exactly when its marker points at the value.
 - One slow click is exactly one step, or none at a bounded end, whether it comes from `feed`, `turn` or a wheel. An input without a click changes neither the value nor the speed. A wheel clicks as its angles add up, and loses no part of a move that's within `max_leap`.
 - The decoder reports one click for each detent that the shaft arrives at, and no others, however the contacts bounce, as long as it sees one signal change at a time. `feed` gives it every reading, in any bank.
 - No signal, click or drag moves a bounded parameter against the direction of the turn, so it never wraps.
@@ -102,7 +103,8 @@ An unknown name, a bad declaration or an input that's out of range fails with a 
 - Reading degrees as an angle, and which value a pot points at between its ends. The proofs above take both as given.
 - How far a dial moves its value, the speed of a glide, and that a jump pot leaps.
 - Which small moves count as a turn while a pot isn't at rest.
+- That a preset, like a new bank, keeps noise from finishing a pot's last turn.
 - The acceleration curve, several clicks at once, stopping at a notch, `notch_hold`, and the default widths and speeds.
-- Rings, fractions and hints.
+- Rings, fractions, and which way a hint points.
 
 The tests are examples, generated inputs, and a model that runs whole sessions with fast clicks, bounce, jitter, each takeover, wide notches and drags.

@@ -58,6 +58,13 @@ internal spec fn Panel.pot(self, knob: Str) -> pot.PotState? {
   state
 }
 
+// The knob is a pot that points at its parameter's value.
+internal spec fn Panel.is_in_step(self, knob: Str) -> Bool {
+  @pot(knob) is some(state)
+    and @board.setting_of(knob) is some(current)
+    and state.aim(current) == current.level
+}
+
 // The first bank starts out selected.
 pub fn Panel.new(parameters: [Parameter], knobs: [Knob], banks: [Bank]) -> Panel fails Problem {
   claim if succeeds {
@@ -124,6 +131,9 @@ pub fn Panel.show(self, knob: Str, lights: Size = 0) -> Indicator? fails Problem
     result?.parameter == @board.target(knob) and result?.value == @board.setting_of(knob)?.value()
   }
 
+  // A pot is shown as in step exactly when it points at the value.
+  claim if succeeds and @pot(knob) is not none { (result?.hint == :in_step) == @is_in_step(knob) }
+
   control = @controls.get(knob) else fail :unknown_knob(knob)
   current = try @board.setting_of(knob)
   aim = if control is :pot(state) { state.aim(current) } else { some(current.level) }
@@ -148,7 +158,9 @@ pub fn Panel.move_pot(edit self, knob: Str, position: Int) -> ignorable Change? 
       and (old @board).setting_of(knob) is some(current) {
     if not rules.reaches(was, position, current) {
       if was.pot.takeover is :pickup { result is none }
-    } else if was.position is some(from) and (position - from).abs() > was.pot.jitter {
+    } else if was.position is some(from)
+        and (position - from).abs() > was.pot.jitter
+        and not rules.is_as_left(was, position, current) {
       @board.setting_of(knob)?.level == points_at(was.pot, position, current)
     }
   }
@@ -175,8 +187,20 @@ pub fn Panel.move_pot(edit self, knob: Str, position: Int) -> ignorable Change? 
   claim if succeeds and old @controls.get(knob) is some(:pot(was)) {
     @controls.get(knob) is some(:pot(now))
       and now.pot == was.pot
+      and now.reading == position
       and now.position is some(kept)
       and (kept - position).abs() <= was.pot.jitter
+  }
+
+  // A pot keeps the place where it was left for just as long as its marker stays.
+  claim if succeeds
+      and old @controls.get(knob) is some(:pot(was))
+      and @controls.get(knob) is some(:pot(now)) {
+    if now.position == was.position {
+      now.rested_at == rules.left_at(was, (old @board).setting_of(knob)?.level)
+    } else {
+      now.rested_at is none
+    }
   }
 
   // Unless it's told to jump, a value never moves against the hand that turns it.

@@ -98,6 +98,17 @@ pub fn pot_rests_after_a_preset(
   stays_at_rest(edit panel, knob, low, high, events)
 }
 
+// The pot is at rest, and either its marker or the place where it was left is among its readings.
+spec fn was_left_among(panel: Panel, knob: Str, low: Int, high: Int) -> Bool {
+  panel.pot(knob) is some(state)
+    and state.heading is none
+    and high <= low + state.pot.jitter
+    and state.reading is some(reading)
+    and low <= reading <= high
+    and state.position is some(marker)
+    and (low <= marker <= high or state.rested_at is some(rest) and low <= rest <= high)
+}
+
 // However a pot was moved before its last reading, it leaves every value alone after a new bank,
 // for as long as nobody touches it and it's out of step. This doesn't trust the pot's marker.
 pub fn pot_rests_after_any_turn(
@@ -115,16 +126,33 @@ pub fn pot_rests_after_any_turn(
 
   panel.move_pot(knob, last)
   panel.select_bank(bank)
+  stays_as_left(edit panel, knob, low, high, events)
+}
+
+fn stays_as_left(edit panel: Panel, knob: Str, low: Int, high: Int, events: [Event]) -> Bool {
+  proved require was_left_among(panel, knob, low, high)
+  claim if succeeds { result }
+
   for event in events {
+    invariant was_left_among(panel, knob, low, high)
+
     match event {
       :reading(position) => if low <= position <= high {
         if panel.show(knob)?.hint == :in_step { return true }
-        if panel.move_pot(knob, position) is not none { return false }
+        if not ignores(edit panel, knob, low, high, position) { return false }
       }
       :preset(parameter, value) => panel.set(parameter, value)
-      :bank(next) => panel.select_bank(next)
+      :bank(bank) => panel.select_bank(bank)
     }
   }
 
   true
+}
+
+fn ignores(edit panel: Panel, knob: Str, low: Int, high: Int, position: Int) -> Bool {
+  proved require was_left_among(panel, knob, low, high) and low <= position <= high
+  proved require not panel.is_in_step(knob)
+  claim if succeeds { result and was_left_among(panel, knob, low, high) }
+
+  panel.move_pot(knob, position) is none
 }

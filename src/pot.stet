@@ -31,19 +31,44 @@ pub data Heading { is_clockwise: Bool?, level: Level }
 
 fn Pot.is_end(self, position: Position) -> Bool { position == 0 or position == @max_position }
 
+fn Pot.is_jitter(self, from: Position, to: Position) -> Bool { (to - from).abs() <= @jitter }
+
 // There's no "picked up" flag that could go stale. A pot is in step exactly when it points at the
 // value, however the value or the bank last changed.
 pub type PotState {
   pub readonly pot: Pot,
-  // This is none until the first reading.
+  // The marker that moves are measured from. This is none until the first reading.
   pub readonly position: Position? = none,
   pub readonly heading: Heading? = none,
-} where (position else 0) <= pot.max_position
+  // The last reading. The marker lags behind it after a move that was small enough to be jitter.
+  pub readonly reading: Position? = none,
+  // The last reading before the pot was put at rest, or none if the marker has moved since.
+  pub readonly rested_at: Position? = none,
+} where max(position else 0, max(reading else 0, rested_at else 0)) <= pot.max_position
+  claim @heading is none or @rested_at is none
+  claim @is_near(@reading) and @is_near(@rested_at)
+
+// If the position is known, it's within the jitter of the marker.
+spec fn PotState.is_near(self, position: Position?) -> Bool {
+  known = position else return true
+  @position is some(marker) and (known - marker).abs() <= @pot.jitter
+}
 
 pub fn PotState.new(pot: Pot) -> PotState { PotState { pot } }
 
 // Treats the pot as being at rest.
-pub fn PotState.stop(edit self) { @heading = none }
+pub fn PotState.stop(edit self) {
+  @heading = none
+  @rested_at = @reading
+}
+
+fn PotState.mark(edit self, position: Position) {
+  require position <= @pot.max_position
+
+  @position = position
+  @reading = position
+  @rested_at = none
+}
 
 // Takes a reading, and returns the level that it asks for. A pot that has no parameter is still
 // followed, so that its position is known when it gets one.
@@ -53,28 +78,46 @@ pub fn PotState.move(edit self, to: Position, setting: read Setting?) -> Level? 
     current.goes_with(to - (old @position else to), level)
   }
 
-  if @heading?.level != setting?.level { @stop() }
+  if @heading is some(heading) and heading.level != setting?.level { @stop() }
 
   from = @position else {
-    @position = to
+    @mark(to)
     @heading = setting.map(current => Heading { is_clockwise: none, level: current.level })
     return none
   }
 
-  if from == to { return none }
-  if (to - from).abs() <= @pot.jitter and not @is_on_its_way(from, to, setting) {
-    // An end is remembered even so, or a hint could ask for a turn that the pot can't make.
-    if @pot.is_end(to) { @position = to }
+  if from == to or @pot.is_jitter(from, to) and not @is_on_its_way(from, to, setting) {
+    @ignore(to)
     return none
   }
 
-  @position = to
+  // The rest of this move was made before the pot came to rest, so only the marker catches up. A
+  // pot that's in step keeps its hold on the value.
+  if @rested_at is some(rest)
+      and @pot.is_jitter(rest, to)
+      and @reading is some(last)
+      and @pot.is_jitter(last, to)
+      and not (setting is some(current) and @aim(current) == current.level) {
+    @mark(rest)
+    @ignore(to)
+    return none
+  }
+
+  @mark(to)
   current = try setting
   proof pointing_keeps_order(@pot, min(from, to), max(from, to), current)
   level =
     take_over(@pot.takeover, current, points_at(@pot, from, current), points_at(@pot, to, current))
   @heading = Heading { is_clockwise: to > from, level }
   level
+}
+
+// Takes a reading for jitter. An end is remembered even so, or a hint could ask for a turn that the
+// pot can't make.
+fn PotState.ignore(edit self, to: Position) {
+  require to <= @pot.max_position and @position is some(marker) and @pot.is_jitter(marker, to)
+
+  if @pot.is_end(to) and @position != to { @mark(to) } else { @reading = to }
 }
 
 // Whether a move that's small enough to be jitter is taken for a turn, so that a steady turn keeps

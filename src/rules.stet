@@ -37,7 +37,11 @@ pub spec fn is_only_knob(before: Map<Text, Control>, after: Map<Text, Control>, 
 // Nothing is left of a turn or a drag, but a pot or an encoder's shaft is still where it was.
 pub spec fn is_settled(before: Control, after: Control) -> Bool {
   match after {
-    :pot(now) => now.heading is none and before is :pot(was) and now.position == was.position
+    :pot(now) => now.heading is none
+      and before is :pot(was)
+      and now.position == was.position
+      and now.reading == was.reading
+      and now.rested_at == was.reading
     :encoder(now) =>
       now.spin.last is none and before is :encoder(was) and now.decoder == was.decoder
     :wheel(now) => now.drag.angle is none and now.carry == 0 and now.spin.last is none
@@ -62,6 +66,22 @@ pub spec fn reaches(state: PotState, position: Position, setting: Setting) -> Bo
 pub spec fn is_at_rest(state: PotState, level: Int?) -> Bool {
   heading = state.heading else return true
   level != heading.level
+}
+
+// Where a pot was left, if it's at rest and its marker hasn't moved since.
+pub spec fn left_at(state: PotState, level: Int?) -> Position? {
+  heading = state.heading else return state.rested_at
+  if level == heading.level { none } else { state.reading }
+}
+
+// The pot is out of step, and this could be jitter about both its last reading and where it was
+// left.
+pub spec fn is_as_left(state: PotState, position: Int, setting: Setting) -> Bool {
+  state.aim(setting) != setting.level
+    and left_at(state, setting.level) is some(left)
+    and (position - left).abs() <= state.pot.jitter
+    and state.reading is some(last)
+    and (position - last).abs() <= state.pot.jitter
 }
 
 // A click is slow if it's the first, comes long after the last or before it, or goes the other way.

@@ -155,7 +155,23 @@ fn stroke(edit panel: Panel, knob: Str, is_clockwise: Bool, at: Duration) {
 // What a fader was last seen doing. It's at rest once its value isn't the one that it left.
 type Move { direction: Int, left_value: Int }
 
-type Slider { reading: Int = 0, seen_at: Int? = none, last_move: Move? = none }
+type Slider {
+  reading: Int = 0,
+  seen_at: Int? = none,
+  last_move: Move? = none,
+  // Where it was left, if it hasn't been seen to move since.
+  left_at: Int? = none,
+}
+
+fn Slider.rest(edit self) {
+  @last_move = none
+  if @seen_at is not none { @left_at = @reading }
+}
+
+fn Slider.see(edit self, position: Int) {
+  @seen_at = position
+  @left_at = none
+}
 
 // The last click of the encoder or the wheel, and when one last wasn't held at a notch.
 type Click { at: Int, direction: Int, moved_at: Int }
@@ -209,7 +225,7 @@ fn Model.perform(edit self, step: Step) {
 fn Model.select(edit self, page: Page) {
   if page == @page { return }
   @page = page
-  for edit slider in @sliders { slider.last_move = none }
+  for edit slider in @sliders { slider.rest() }
   @last_clicks.clear()
   for touch in Touch.all { @lift(touch) }
 }
@@ -220,18 +236,29 @@ fn Model.nudged(self, fader: Fader, by: Int) -> Int {
 
 fn Model.read(edit self, fader: Fader, to: Int) {
   value = @target(fader.name).map(name => @values[Int(name)])
+  is_in_step = @hint(fader) == :in_step
   edit slider = @sliders[Int(fader)]
+  if slider.last_move is some(last) and last.left_value != value { slider.rest() }
+  is_close = (to - slider.reading).abs() <= @setup.jitter
   slider.reading = to
-  if slider.last_move?.left_value != value { slider.last_move = none }
+
+  // What looks like a turn isn't one if the fader is still where it was left.
+  if slider.left_at is some(left_at)
+      and slider.seen_at is some(seen_at)
+      and is_close
+      and not is_in_step {
+    if (to - left_at).abs() <= @setup.jitter < (to - seen_at).abs() { slider.see(left_at) }
+  }
 
   from = slider.seen_at else {
-    slider.seen_at = to
+    slider.see(to)
     slider.last_move = value.map(left_value => Move { direction: 0, left_value })
     return
   }
 
   is_turn = @is_turn(fader, from, to)
-  if is_turn or to == 0 or to == @setup.max_position() { @sliders[Int(fader)].seen_at = to }
+  is_new_end = to != from and (to == 0 or to == @setup.max_position())
+  if is_turn or is_new_end { @sliders[Int(fader)].see(to) }
   if is_turn and @target(fader.name) is some(name) {
     left_value = @slide(@setup.takeover_of(fader), name, from, to)
     @values[Int(name)] = left_value

@@ -182,11 +182,13 @@ test "a pot at rest beside an end can still be brought into step" {
   expect follow(edit panel, [4, 5, 0]) == [value, 5, 0]
 }
 
-test "a nudge that's smaller than the jitter counts once noise adds to it" {
+test "a nudge that's smaller than the jitter counts once noise adds to it, if it began at rest" {
   var panel = noisy_fader(:jump)
   expect follow(edit panel, [50, 52]) == [80, 80]
   panel.set("p", 10)
-  expect follow(edit panel, [53]) == [53]
+  expect follow(edit panel, [53, 54]) == [10, 10]
+  panel.set("p", 20)
+  expect follow(edit panel, [55]) == [55]
 }
 
 // The turn ends by falling back to 48, which is too little to tell from jitter.
@@ -214,4 +216,40 @@ test "noise doesn't finish a steady turn that was made while the pot had no para
   for position in 0..=32 { panel.move_pot("k", position) }
   panel.select_bank("main")
   expect follow(edit panel, [32, 33, 34]) == [80, 80, 80]
+}
+
+test "a turn counts once it's more than the jitter from where the pot was left" {
+  var panel = fallen_back(:jump)
+  panel.set("p", 90)
+  expect follow(edit panel, [47, 46, 45, 44]) == [90, 90, 45, 44]
+}
+
+test "the marker catches up with a pot that was left beyond the value" {
+  var panel = fallen_back(:pickup)
+  panel.set("p", 49)
+  expect follow(edit panel, [47]) == [49] and panel.show("k")?.hint == :turn_clockwise
+  expect follow(edit panel, [49, 50, 51]) == [49, 49, 51]
+}
+
+test "a pot picks up a value that it crosses from its last reading, wherever it was left" {
+  var panel = fallen_back(:pickup)
+  panel.set("p", 49)
+  expect follow(edit panel, [50, 47]) == [49, 47]
+}
+
+test "a pot that's in step keeps its hold on the value through noise and a visit to another bank" {
+  var panel = fallen_back(:pickup)
+  panel.select_bank("idle")
+  panel.select_bank("main")
+  expect follow(edit panel, [47, 46, 30]) == [47, 46, 30]
+}
+
+test "a slow turn is seen while something else keeps changing the value" {
+  var panel = fallen_back(:jump)
+  values = [47, 46, 45].map(position => {
+    panel.set("p", position + 40)
+    follow(edit panel, [position])[0]
+  })
+
+  expect values == [87, 86, 45]
 }
