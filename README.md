@@ -85,7 +85,7 @@ Pass in each pot's position at start-up if you can, since its first reading only
 An unknown name, a bad declaration or an input that's out of range fails with a `Problem`, and changes nothing.
 
 ## What's proved
-- Switching banks never changes a value.
+- Switching banks never changes a value, or what a bank assigns.
 - In pickup mode, a pot changes nothing until it reaches or crosses the value. Once it does, with a reading that's more than `jitter` from both its marker and its last reading, the value goes to where it points. Outside jump mode, a value never moves against the pot.
 - A pot's first reading changes nothing. After a new bank, or a preset that its next reading finds has changed its value, a pot that nobody touches leaves the value alone, at any position and with any takeover. "Nobody touches" means that its readings and its marker are all within `jitter` of one another. After a new bank, and for as long as it's out of step, its last reading can stand in for its marker, so it doesn't matter how it was turned before. NOTES.md has the cases outside this in which noise can move a value.
 - A pot's hint is `:in_step` exactly when its marker points at the value.
@@ -93,7 +93,7 @@ An unknown name, a bad declaration or an input that's out of range fails with a 
 - The decoder reports one click for each detent that the shaft arrives at, and no others, however the contacts bounce, as long as it sees one signal change at a time. `feed` gives it every reading, in any bank.
 - No signal, click or drag moves a bounded parameter against the direction of the turn, so it never wraps.
 - A value is always within its range, and on a step.
-- A knob changes only the value of its parameter in the current bank, and the `Change` says exactly how. `set` changes only the value that it names. A call that's refused changes nothing.
+- A knob changes only the value of its parameter in the current bank, and the `Change` says exactly how. `set` changes only the value that it names. Neither alters a parameter's range, notches, speed or ring. A call that's refused changes nothing.
 - A release or a new bank leaves nothing of a turn or a drag: no speed, no angle, and no part of a click or a step.
 - A panel starts with the parameters, initial values and assignments that were declared, and each knob keeps its declared options. Each notch counts once, and by default the notches take at most half of the travel.
 - No arithmetic, index or lookup in the package can fail, and it has no checks that could panic at run time.

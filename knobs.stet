@@ -105,8 +105,9 @@ pub fn Panel.set(edit self, parameter: Str, value: Int) fails Problem {
 pub fn Panel.bank(self) -> Str { @board.bank }
 
 pub fn Panel.select_bank(edit self, bank: Str) fails Problem {
-  // Switching banks never changes a value.
+  // Switching banks never changes a value, or what any bank assigns.
   claim identical(@board.settings, old @board.settings)
+  claim identical(@board.banks, old @board.banks)
   claim succeeds == @board.banks.has(bank)
   claim if succeeds { @bank() == bank }
 

@@ -23,7 +23,7 @@ pub spec fn is_only_setting(before: Board, after: Board, parameter: Str) -> Bool
     and identical(after.banks, before.banks)
     and before.settings.get(parameter) is some(was)
     and after.settings.get(parameter) is some(now)
-    and identical(now.parameter, was.parameter)
+    and now.differs_only_in_level(was)
     and every name: Text {
       name == parameter or identical(after.settings.get(name), before.settings.get(name))
     }

@@ -115,6 +115,15 @@ pub spec fn Parameter.allows(self, value: Int) -> Bool {
 
 pub spec fn Setting.value_at(self, level: Level) -> Int { @parameter.low + level * @parameter.step }
 
+pub spec fn Setting.differs_only_in_level(self, other: Setting) -> Bool {
+  identical(@parameter, other.parameter)
+    and @top == other.top
+    and @fastest_click == other.fastest_click
+    and identical(@notches, other.notches)
+    and @notch_width == other.notch_width
+    and @bar_base == other.bar_base
+}
+
 pub fn Setting.value(self) -> Int {
   claim @parameter.allows(result)
 
