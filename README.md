@@ -95,7 +95,7 @@ An unknown name, a bad declaration or an input that's out of range fails with a 
 - A value is always within its range, and on a step.
 - A knob changes only the value of its parameter in the current bank, and the `Change` says exactly how. `set` changes only the value that it names. Neither alters a parameter's range, notches, speed or ring. A call that's refused changes nothing.
 - A release or a new bank leaves nothing of a turn or a drag: no speed, no angle, and no part of a click or a step.
-- A panel starts with the parameters, initial values and assignments that were declared, and each knob keeps its declared options. Each notch counts once, and by default the notches take at most half of the travel.
+- A panel starts with the parameters, initial values and assignments that were declared, and with no knob read or turned. Each knob keeps its declared options. Each notch counts once, and by default the notches take at most half of the travel.
 - No arithmetic, index or lookup in the package can fail, and it has no checks that could panic at run time.
 
 ## What's only tested

@@ -68,7 +68,11 @@ internal spec fn Panel.is_in_step(self, knob: Str) -> Bool {
 // The first bank starts out selected.
 pub fn Panel.new(parameters: [Parameter], knobs: [Knob], banks: [Bank]) -> Panel fails Problem {
   claim if succeeds {
-    every knob in knobs { result.controls.get(knob.name)?.kind() == knob.kind }
+    every knob in knobs {
+      result.controls.get(knob.name) is some(control)
+        and control.kind() == knob.kind
+        and control.is_untouched()
+    }
   }
 
   claim if succeeds { result.board.starts_as(parameters, banks) }

@@ -13,7 +13,7 @@ pub type Kind = pot(Pot) | encoder(Encoder) | wheel(Wheel) | dial(Dial)
 pub type Control = pot(PotState) | encoder(EncoderState) | wheel(WheelState) | dial(DialState)
 
 pub fn Control.new(kind: Kind) -> Control {
-  claim result.kind() == kind
+  claim result.kind() == kind and result.is_untouched()
 
   match kind {
     :pot(declared) => :pot(PotState(declared))
@@ -40,6 +40,18 @@ pub spec fn Control.kind(self) -> Kind {
     :encoder(state) => :encoder(state.encoder())
     :wheel(state) => :wheel(state.wheel)
     :dial(state) => :dial(state.dial)
+  }
+}
+
+// It has had no input, so its next reading or angle is a first one, and its next click is slow.
+pub spec fn Control.is_untouched(self) -> Bool {
+  match self {
+    :pot(state) => state.position is none and state.heading is none
+    :encoder(state) => state.spin.last is none
+      and state.decoder.phase == state.decoder.rest
+      and state.decoder.travel == 0
+    :wheel(state) => state.drag.angle is none and state.carry == 0 and state.spin.last is none
+    :dial(state) => state.drag.angle is none and state.place is none
   }
 }
 
