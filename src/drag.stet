@@ -25,8 +25,6 @@ pub type Drag { pub readonly max_leap: Leap, pub readonly angle: Angle? = none }
 
 pub fn Drag.new(max_leap: Leap) -> Drag { Drag { max_leap } }
 
-pub fn Drag.release(edit self) { @angle = none }
-
 // Returns how far the pointer went, the short way round. A larger leap than `max_leap` means that
 // it cut across the center, which isn't a turn.
 pub fn Drag.move(edit self, to: Angle) -> Swing {
