@@ -26,6 +26,7 @@
 - Several knobs may share a parameter. A pot is out of step whenever a preset or another knob has moved the value away from it.
 - Pots and encoder signals are followed even in a bank that gives them no parameter.
 - A new bank ends every drag and makes the next click slow, and a release does so for its own knob. Either forgets a turn of less than a click or a step. Selecting the current bank does nothing.
+- A preset that's undone before a pot's next reading doesn't put it at rest.
 - A click whose time is earlier than the last one's is slow.
 - Clicks that arrive together share the time since the last. `turn` takes up to a million at once.
 - A repeated position changes nothing, even in jump mode. Jitter doesn't move a pot's marker or hint either, unless it reads an end, or shows that the marker lags behind where the pot was left.

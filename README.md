@@ -73,7 +73,7 @@ An input returns a `Change { parameter, from, to }`, or none if no value changed
 
 **Jitter.** A pot has a marker, which follows its readings but ignores one that's within `jitter` of it, unless that continues its last turn. Hints, and whether it has reached or crossed a value, go by the marker. After a new bank, or once a reading finds that something else has changed its value, it's at rest and ignores them all, even at an end. If it's out of step, it also ignores jitter about the reading that it was left at.
 
-Pass in each pot's position at start-up if you can, since its first reading only says where it is. Poll an encoder fast enough to see every change, since a click in which both signals change at once is dropped.
+Pass in each pot's position at start-up if you can, since its first reading only says where it is. A half-cycle encoder rests in two ways, so `feed` it its pins at start-up, or give them as `at_rest`. Otherwise its first click can be lost, or go the wrong way. Poll an encoder fast enough to see every change, since a click in which both signals change at once is dropped.
 
 ## The rest of a panel
 | Call | What it does |
@@ -82,7 +82,7 @@ Pass in each pot's position at start-up if you can, since its first reading only
 | `bank()`, `select_bank(name)` | Read or switch the bank. The first starts out selected. |
 | `show(knob, lights: 15)` | Returns an `Indicator`, or none if the knob has no parameter in this bank. It has `parameter`, `value`, `fraction`, `knob_fraction`, `is_on_notch`, a `ring` of Bools and a `hint`: `:in_step`, `:turn_clockwise`, `:turn_counterclockwise` or `:unknown`. |
 
-An unknown name, a bad declaration or an input that's out of range fails with a `Problem`, and changes nothing.
+An unknown name, a declaration that doesn't fit together or an input that's out of range fails with a `Problem`, and changes nothing. An option that's outside its type, such as a `step` or `max_position` of 0, a `slow` that's less than `fast`, or a negative `lights`, is a compile error or a panic in your own code, so check any that come from a file.
 
 ## What's proved
 - Switching banks never changes a value, or what a bank assigns.
@@ -96,7 +96,7 @@ An unknown name, a bad declaration or an input that's out of range fails with a 
 - A knob changes only the value of its parameter in the current bank, and the `Change` says exactly how. `set` changes only the value that it names. Neither alters a parameter's range, notches, speed or ring. A call that's refused changes nothing.
 - A release or a new bank leaves nothing of a turn or a drag: no speed, no angle, and no part of a click or a step.
 - A panel starts with the parameters, initial values and assignments that were declared, and with no knob read or turned. Each knob keeps its declared options. Each notch counts once, and by default the notches take at most half of the travel.
-- No arithmetic, index or lookup in the package can fail, and it has no checks that could panic at run time.
+- Given arguments that are within their types, no arithmetic, index or lookup in the package can fail, and it has no checks that could panic at run time. Memory isn't bounded: a ring has as many lights as you ask for.
 
 ## What's only tested
 - Which declarations are accepted, and which `Problem` a refusal gives.

@@ -45,6 +45,13 @@ test "a half-cycle encoder clicks twice in a cycle" {
   expect feed(edit panel, "01 11", 2s) == [81]
 }
 
+test "a half-cycle encoder that's read at start-up gets its first click, from either detent" {
+  var panel = one_knob(:encoder(Encoder { detents: :half_cycle }))
+  (start, clockwise) = each(("00", "10 00 10 11"), ("11", "01 11 01 00"))
+  expect feed(edit panel, start) == []
+  expect feed(edit panel, clockwise, 1s) == [81]
+}
+
 test "a fast turn accelerates, even if its contacts bounce" {
   var panel = one_knob(:encoder(Encoder {}), Parameter { ..percent, initial: 0 })
   expect feed(edit panel, "01 00 10 11 10 11 ".repeat(3)) == [1, 6, 11]
