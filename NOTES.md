@@ -1,18 +1,10 @@
 # Notes
 
 ## Open questions
-- **When is a small move jitter, and when is it a hand?** The readings can't say, so rule 8 covers only a pot that's at rest. Four cases fall outside it, and each could be closed at a price:
-  - After a turn, readings that go on the same way count, so noise can add up to `jitter` positions, which moves a gliding value up to twice as far. Otherwise a steady turn would lose its resolution.
-  - After its first reading, a pot that's within `jitter` of an end takes a value that lies between them to that end. Otherwise it couldn't get there, or into step, without backing off first. A pot at rest does have to back off.
-  - If a pot that's already at rest is nudged by less than `jitter`, that isn't seen until noise adds to it. That may be after another preset, which a jump pot then undoes. Measuring afresh from each preset would hide a slow turn while a value is automated.
-  - If a pot that's in step is nudged by less than `jitter`, noise can add to that even after a new bank, and take the value along by up to twice `jitter` positions. Otherwise noise alone could put the pot out of step.
-- **Should a slow click stick at a notch?** The spec says that one slow click is exactly one step, so it doesn't. A notch stops and holds only fast clicks.
-- **What does a click do at the end of a bounded parameter?** Nothing. Of "exactly one step" and "never wraps", the second wins.
-- **Where does the value go when a knob crosses it in pickup mode?** To where the knob now points, so it's never left behind by a quick turn.
-- **Should a fast circular drag accelerate?** The caller chooses: a wheel does, and a dial follows the finger.
-- **Should encoders with a detent at every signal change be decoded?** They aren't, since one bounce there looks just like a click. Declared as `:half_cycle`, one gives a step for every two detents, or its clicks can be decoded elsewhere and passed to `turn`.
+None.
 
 ## Rules that must always hold
+Each of these holds on every taper.
 1. Switching banks never changes a value.
 2. In pickup mode, a knob does nothing until it reaches or crosses the value.
 3. One slow click is exactly one step.
@@ -21,8 +13,13 @@
 6. A value is always one that I declared: within its range, and on a step.
 7. A knob changes only the parameter that it's assigned in the current bank.
 8. A pot that nobody touches leaves its value alone. A new bank puts it at rest, and so does a reading which finds that something else has changed its value. It then changes nothing, at any position, while its readings and its marker are all within `jitter` of one another. While it's out of step, its last reading before it was put at rest can stand in for its marker.
+9. A later place never gives a lower value, and the two ends give exactly the low and the high value.
 
 ## Other rules
+- A slow click doesn't stick at a notch. A notch stops and holds only fast clicks.
+- A click past the end of a bounded parameter does nothing.
+- When a pot crosses the value in pickup mode, the value goes to where the pot now points, so a quick turn never leaves it behind.
+- A fast circular drag accelerates on a wheel. A dial follows the finger.
 - Several knobs may share a parameter. A pot is out of step whenever a preset or another knob has moved the value away from it.
 - Pots and encoder signals are followed even in a bank that gives them no parameter.
 - A new bank ends every drag and makes the next click slow, and a release does so for its own knob. Either forgets a turn of less than a click or a step. Selecting the current bank does nothing.
@@ -36,3 +33,24 @@
 - A notch that's listed twice counts once.
 - With more than 25 notches, the default `notch_width` shrinks so that together they take at most half of the travel.
 - A ring always has at least one light on.
+
+### Tapers
+A taper says what value lies at each place from 0 to 1. It's linear (the default), logarithmic or by points. These rules are for the last two.
+- A logarithmic taper is within 0.0001 of a place of low × (high ÷ low)^place. Its low end has to be above zero.
+- Straight lines join the low end, the points and the high end. There has to be a point. Places are 1 to 999 thousandths, values are on a step and strictly inside the range, and both strictly rise in the order given.
+- A declaration that breaks those rules, or tapers a parameter that wraps, is refused with a problem that names the parameter.
+- A place gives the nearest step, and a tie goes up. A pot points at the value for its place.
+- A notch takes the same share of a pot's or a dial's travel as without a taper, at its value's place.
+- A glide moves the value's place at half or twice the speed of the pot's place, which stands still inside a notch. They meet when the pot catches the moving value, or comes to point at it. Passing where the value was before the reading isn't enough, though it is on a linear parameter.
+- A glide's small moves add up, until the pot is put at rest.
+- A dial moves the place evenly, and small moves add up. Starting a drag changes nothing, and dragging out and back, short of an end, restores the value.
+- A click of one step is still one step, even if it's fast. A click of n steps moves n ÷ the range's steps from the value's place, and at least one step. Clicks that arrive together are taken one by one.
+- Fractions and rings go by the places of the values, without notch widths.
+
+### Known limits
+- Readings can't tell jitter from a hand, so rule 8 covers only a pot that's at rest. Noise can move a value in four cases:
+  - After a turn, readings that go on the same way count, so noise can add up to `jitter` positions, which moves a gliding value up to twice as far. Otherwise a steady turn would lose its resolution.
+  - After its first reading, a pot that's within `jitter` of an end takes a value that lies between them to that end. Otherwise it couldn't get there, or into step, without backing off first. A pot at rest does have to back off.
+  - If a pot that's already at rest is nudged by less than `jitter`, that isn't seen until noise adds to it. That may be after another preset, which a jump pot then undoes. Measuring afresh from each preset would hide a slow turn while a value is automated.
+  - If a pot that's in step is nudged by less than `jitter`, noise can add to that even after a new bank, and take the value along by up to twice `jitter` positions. Otherwise noise alone could put the pot out of step.
+- Encoders with a detent at every signal change aren't decoded, since one bounce there looks just like a click. Declared as `:half_cycle`, one gives a step for every two detents, or its clicks can be decoded elsewhere and passed to `turn`.
