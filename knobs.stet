@@ -16,6 +16,7 @@ import ./src/quadrature
 import ./src/rules
 import ./src/setting
 import ./src/spin { Clicks }
+import ./src/taper
 import ./src/wheel
 
 pub type Problem = problem.Problem
@@ -24,6 +25,7 @@ pub type Value = setting.Value
 pub type Steps = setting.Steps
 pub type Width = setting.Width
 pub type Ring = setting.Ring
+pub type Taper = taper.Taper
 pub type Indicator = indicator.Indicator
 pub type Hint = indicator.Hint
 pub type Bank = board.Bank

@@ -7,3 +7,10 @@ pub fn rescale(n: Int, from: Int, to: Size) -> Size {
 
   Int((i128(n) * i128(to) + i128(from / 2)) / i128(from))
 }
+
+pub fn divide_up(n: i128, by: Int) -> i128 {
+  require n >= 0 and by > 0
+  claim 0 <= result and n <= result * by < n + by
+
+  if n == 0 { 0 } else { (n - 1) / by + 1 }
+}

@@ -1,6 +1,8 @@
 // A parameter as it's declared, and as it stands now.
 
+import ./curve { Curve }
 import ./problem { Problem }
+import ./taper { Taper, curve_of }
 
 // This leaves room for the arithmetic, and still allows for a radio that's tuned in hertz.
 pub const max_value = 1_000_000_000_000
@@ -40,6 +42,8 @@ pub data Parameter {
   // of the range, or less if there are more than 25 notches.
   notch_width: Width? = none,
   ring: Ring = :bar,
+  // How the range is laid out along a knob. A parameter that wraps has to be linear.
+  taper: Taper = :linear,
 }
 
 pub type Setting {
@@ -52,12 +56,16 @@ pub type Setting {
   pub readonly notch_width: Width,
   // Where the ring's bar starts, or none for a dot.
   pub readonly bar_base: Level?,
+  // This is none for a linear taper.
+  pub readonly curve: Curve?,
   pub readonly level: Level,
 }
   claim @level <= @top and @parameter.low + @top * @parameter.step == @parameter.high
   claim every notch in @notches { notch <= @top }
   claim (@bar_base else 0) <= @top
   claim @notches.size * @notch_width <= 2 * max_value
+  claim (@curve is none) == (@parameter.taper is :linear)
+  claim if @curve is some(curve) { curve.top == @top and not @parameter.wraps }
 
 pub fn Setting.new(take parameter: Parameter) -> Setting fails Problem {
   claim if succeeds { identical(result.parameter, old parameter) }
@@ -98,10 +106,11 @@ pub fn Setting.new(take parameter: Parameter) -> Setting fails Problem {
     :bar_from(value) => parameter.level_of(value)
   }
 
-  Setting { top, fastest_click, notches, notch_width, bar_base, level, parameter }
+  curve = curve_of(parameter, top)
+  Setting { top, fastest_click, notches, notch_width, bar_base, curve, level, parameter }
 }
 
-fn Parameter.level_of(self, value: Int) -> Level fails Problem {
+internal fn Parameter.level_of(self, value: Int) -> Level fails Problem {
   claim succeeds == @allows(value)
   claim if succeeds { @low + result * @step == value }
 
@@ -122,6 +131,7 @@ pub spec fn Setting.differs_only_in_level(self, other: Setting) -> Bool {
     and identical(@notches, other.notches)
     and @notch_width == other.notch_width
     and @bar_base == other.bar_base
+    and identical(@curve, other.curve)
 }
 
 pub fn Setting.value(self) -> Int {

@@ -1,4 +1,5 @@
-import knobs { Bank, Knob, Panel, Parameter, Pot }
+import knobs { Bank, Knob, Panel, Parameter, Pot, Problem }
+import ./helpers { cutoff, level }
 
 const gain = Parameter { name: "gain", low: -60, high: 12, step: 3, initial: 0 }
 const fader = Knob { name: "fader", kind: :pot(Pot {}) }
@@ -43,4 +44,43 @@ test "the first bank starts out selected, and only a declared one can replace it
   expect panel.bank() == "mixer"
   panel.select_bank("effects")
   expect panel.bank() == "effects"
+}
+
+test "a logarithmic taper needs a low end above zero" {
+  expect panel_of([gain, cutoff]).value("p") == 20
+  expect panel_of([gain, Parameter { ..cutoff, low: each(0, -20) }]) fails :bad_logarithm("p")
+}
+
+test "a parameter that wraps can't be tapered" {
+  expect panel_of([gain, Parameter { ..each(cutoff, level), wraps: true }]) fails :taper_wraps("p")
+}
+
+fn with_points(points: List<(Int, Int)>) -> Panel {
+  panel_of([gain, Parameter { ..level, step: 10, taper: :points(points) }])
+}
+
+test "a taper needs points whose places and values both rise" {
+  expect with_points([]) fails :bad_points("p")
+  expect with_points([(750, 0), (250, -300)]) fails :bad_points("p")
+  expect with_points([
+    (250, 0),
+    each((750, 0), (750, -10), (250, 10), (249, 10)),
+  ]) fails :bad_points("p")
+}
+
+test "a point has to be on a step, and strictly inside both the travel and the range" {
+  expect with_points([(1, -590), (2, 80), (999, 90)]).value("p") == -600
+  for place in [Int.min_value(), -1, 0, 1000, Int.max_value()] {
+    expect with_points([(place, 50)]) fails :bad_points("p")
+  }
+
+  for end in [-600, 100] { expect with_points([(500, end)]) fails :bad_points("p") }
+  for value in [Int.min_value(), -610, -155, 110, Int.max_value()] {
+    expect with_points([(500, value)]) fails :bad_value("p", _)
+  }
+}
+
+test "the message for a bad taper names its parameter" {
+  problem: Problem = each(:taper_wraps("cutoff"), :bad_logarithm("cutoff"), :bad_points("cutoff"))
+  expect "{problem}".contains("cutoff")
 }
