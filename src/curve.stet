@@ -1,6 +1,6 @@
 // Says which level lies at each place of a tapered parameter, by straight lines between knots.
 
-import ./rescale { divide_up }
+import ./rescale { rescale_up }
 import ./setting { Level, Steps, max_value }
 
 // Places are whole numbers, so that moves add up without drift. The whole travel has this many for
@@ -67,6 +67,15 @@ pub fn Curve.place_of(self, level: Level) -> Place {
   place_between(@knots[line], @knots[line + 1], 2 * level)
 }
 
+// A level's place, from 0 to 1. Whole shares are taken out first, since a float holds them exactly.
+// So a point at 750 thousandths gives just 0.75, on any range.
+pub fn Curve.fraction_of(self, level: Level) -> F64 {
+  require level <= @top
+
+  place = @place_of(level)
+  (F64(place / @top) + F64(place % @top) / F64(@top)) / F64(grain)
+}
+
 // A later place never gives a lower level.
 pub proof fn never_falls(curve: Curve, a: Place, b: Place) {
   require a <= b <= curve.end()
@@ -92,5 +101,5 @@ fn place_between(from: Knot, to: Knot, height: Height) -> Place {
   require from.leads_to(to) and from.height <= height <= to.height
   claim from.place <= result <= to.place and height_between(from, to, result) == height
 
-  from.place + divide_up((to.place - from.place) * (height - from.height), to.height - from.height)
+  from.place + rescale_up(height - from.height, to.height - from.height, to.place - from.place)
 }

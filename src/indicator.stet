@@ -14,7 +14,7 @@ pub type Hint =
 pub data Indicator {
   parameter: Text,
   value: Int,
-  // The value's place in its range, from 0 to 1.
+  // The value's place along its taper, from 0 to 1.
   fraction: F64,
   // Where the knob itself points, on the same scale, for drawing a marker.
   knob_fraction: F64?,
@@ -26,15 +26,24 @@ pub data Indicator {
 
 // `aim` is the level that the knob points at, if that's known.
 pub fn indicator_for(setting: Setting, aim: Level?, lights: Size) -> Indicator {
+  require (aim else 0) <= setting.top
+
   Indicator {
     parameter: setting.parameter.name,
     value: setting.value(),
-    fraction: F64(setting.level) / F64(setting.top),
-    knob_fraction: aim.map(level => F64(level) / F64(setting.top)),
+    fraction: fraction_of(setting, setting.level),
+    knob_fraction: aim.map(level => fraction_of(setting, level)),
     hint: hint_for(setting.level, aim),
     is_on_notch: setting.notches.has(setting.level),
     ring: ring(setting, lights),
   }
+}
+
+fn fraction_of(setting: Setting, level: Level) -> F64 {
+  require level <= setting.top
+
+  curve = setting.curve else return F64(level) / F64(setting.top)
+  curve.fraction_of(level)
 }
 
 fn hint_for(level: Level, aim: Level?) -> Hint {
@@ -56,5 +65,6 @@ fn light_at(setting: Setting, level: Level, lights: Size) -> Size {
 
   // A parameter that wraps goes round a closed ring, where each light has an equal share.
   if setting.parameter.wraps { return Int(i128(level) * lights / (setting.top + 1)) }
-  rescale(level, setting.top, lights - 1)
+  curve = setting.curve else return rescale(level, setting.top, lights - 1)
+  Int(i128(lights - 1).mul_div(curve.place_of(level), curve.end(), :half_up) else never)
 }

@@ -8,9 +8,10 @@ pub fn rescale(n: Int, from: Int, to: Size) -> Size {
   Int((i128(n) * i128(to) + i128(from / 2)) / i128(from))
 }
 
-pub fn divide_up(n: i128, by: Int) -> i128 {
-  require n >= 0 and by > 0
-  claim 0 <= result and n <= result * by < n + by
+// Maps 0..=from onto 0..=to, rounding up.
+pub fn rescale_up(n: Int, from: Int, to: i128) -> i128 {
+  require 0 < from and 0 <= n <= from and 0 <= to
+  claim 0 <= result <= to and n * to <= result * from < n * to + from
 
-  if n == 0 { 0 } else { (n - 1) / by + 1 }
+  to.mul_div(n, from, :ceiling) else never
 }
