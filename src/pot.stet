@@ -1,7 +1,9 @@
 // A knob or a fader that has two ends, and reports its absolute position.
 
-import ./rescale { rescale }
+import ./curve { Curve, Place }
+import ./rescale { rescale, rescale_up }
 import ./setting { Level, Setting }
+import ./tapered_track
 import ./track
 
 pub type Position = Int where 0 <= it <= 0xffff_ffff
@@ -144,7 +146,18 @@ pub fn points_at(pot: Pot, position: Position, setting: Setting) -> Level {
   claim if position == 0 { result == 0 }
   claim if position == pot.max_position { result == setting.top }
 
+  if setting.curve is some(curve) {
+    return curve.level_at(place_of(pot, position, setting, curve))
+  }
+
   track.level_at(setting, rescale(position, pot.max_position, track.last_cell(setting)))
+}
+
+fn place_of(pot: Pot, position: Position, setting: Setting, curve: Curve) -> Place {
+  require position <= pot.max_position and curve.top == setting.top
+
+  distance = rescale_up(position, pot.max_position, tapered_track.length(setting))
+  tapered_track.place_at(setting, curve, distance)
 }
 
 proof fn pointing_keeps_order(pot: Pot, a: Position, b: Position, setting: Setting) {

@@ -1,4 +1,4 @@
-import knobs { Encoder, Indicator, Parameter }
+import knobs { Encoder, Indicator, Panel, Parameter, Pot, Takeover }
 import ./helpers { cliff, cutoff, level, one_knob }
 
 fn shown_at(parameter: Parameter, value: Int, lights: Size = 0) -> Indicator {
@@ -37,4 +37,60 @@ test "both ends of a bar go by places, and so does a dot" {
 
 test "a place that's halfway between two lights gets the later one" {
   expect ring_of(shown_at(level, -300, 3)) == "##." and ring_of(shown_at(level, -301, 3)) == "#.."
+}
+
+// A pot whose first reading was 0.
+fn pot(parameter: Parameter, max_position: Int, takeover: Takeover = :jump) -> Panel {
+  var panel = one_knob(:pot(Pot { max_position, takeover }), parameter)
+  panel.move_pot("k", 0)
+  panel
+}
+
+// Returns the value after each reading.
+fn follow(edit panel: Panel, positions: [Int]) -> List<Int> {
+  positions.map(position => {
+    panel.move_pot("k", position)
+    panel.value("p")
+  })
+}
+
+test "each third of a pot is a decade of a cutoff" {
+  var panel = pot(cutoff, 300)
+  expect panel.move_pot("k", 100)?.to == 200
+  expect panel.move_pot("k", 150)?.to is some(632 | 633)
+  expect panel.move_pot("k", 200)?.to is some(1999..=2001)
+  expect follow(edit panel, [300, 0]) == [20_000, 20]
+
+  var midi = pot(cutoff, 127)
+  expect follow(edit midi, [1]) == [21]
+}
+
+test "a pot picks up a tapered value at its place" {
+  var panel = pot(Parameter { ..cutoff, initial: 1000 }, 300, :pickup)
+  expect panel.move_pot("k", 150) is none
+  shown = panel.show("k") else panic("it has a parameter")
+  expect shown.hint == :turn_clockwise and shown.knob_fraction?.to_fixed(3) == "0.500"
+  expect panel.move_pot("k", 200)?.to is some(1999..=2001)
+}
+
+test "a pot follows straight lines between points" {
+  var panel = pot(level, 1000)
+  expect follow(edit panel, [125, 500, 875, 750]) == [-450, -150, 50, 0]
+}
+
+test "a place that's halfway between two steps gives the higher" {
+  var panel = pot(level, 7200)
+  expect follow(edit panel, [2, 3, 8, 9]) == [-600, -599, -599, -598]
+}
+
+test "a notch is inserted at its value's place" {
+  var panel = pot(Parameter { ..level, notches: [0], notch_width: 100 }, 800)
+  expect follow(edit panel, [350, 520, 525, 625, 695]) == [-150, -4, 0, 0, 40]
+}
+
+test "the finest pot covers the widest tapers" {
+  widest = each(cliff, Parameter { ..cutoff, low: 1, high: cliff.high })
+  parameter = each(widest, Parameter { ..widest, notches: [5], notch_width: 2_000_000_000_000 })
+  var panel = pot(parameter, 0xffff_ffff, each(Takeover.all))
+  expect follow(edit panel, [0xffff_ffff, 0]) == [widest.high, widest.low]
 }

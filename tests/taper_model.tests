@@ -1,0 +1,96 @@
+// Tapers by points, beside a model in exact fractions that calls nothing of the package's. The
+// numbers are small, so that ties are common.
+
+import knobs { Parameter, Pot }
+import ./helpers { one_knob }
+
+type Ratio { over: Int, under: Int }
+
+fn ratio(over: Int, under: Int = 1) -> Ratio {
+  common = over.gcd(under)
+  Ratio { over: over / common, under: under / common }
+}
+
+fn Ratio.plus(self, other: Ratio) -> Ratio {
+  under = @under / @under.gcd(other.under) * other.under
+  ratio(@over * (under / @under) + other.over * (under / other.under), under)
+}
+
+fn Ratio.times(self, over: Int, under: Int = 1) -> Ratio { ratio(@over * over, @under * under) }
+fn Ratio.minus(self, other: Ratio) -> Ratio { @plus(other.times(-1)) }
+fn Ratio.is_below(self, other: Ratio) -> Bool { @minus(other).over < 0 }
+
+type Count = Int where 1 <= it <= 6
+type Small = Int where 0 <= it <= 18
+type Positions = Int where 1 <= it <= 60
+
+// A parameter from 0, with two points. Each line has a rise in steps, and a run in twentieths.
+type Fader { rises: [Count; 3], runs: [Count; 2], notches: List<Small>, width: Small, start: Small }
+
+fn Fader.high(self) -> Int { @rises[0] + @rises[1] + @rises[2] }
+fn Fader.value(self, n: Int) -> Int { n % (@high() + 1) }
+fn Fader.notch_values(self) -> List<Int> { Set.of(@notches.map(n => @value(n))).keys().sorted() }
+
+fn Fader.points(self) -> List<(Int, Int)> {
+  [(50 * @runs[0], @rises[0]), (50 * (@runs[0] + @runs[1]), @rises[0] + @rises[1])]
+}
+
+fn Fader.parameter(self) -> Parameter {
+  Parameter {
+    name: "p",
+    high: @high(),
+    initial: @value(@start),
+    notches: @notches.map(n => @value(n)),
+    notch_width: @width,
+    taper: :points(@points()),
+  }
+}
+
+fn Fader.place_of(self, value: Int) -> Ratio {
+  var from = (0, 0)
+  for to in @points() + [(1000, @high())] {
+    if value <= to.1 {
+      return ratio(value - from.1, to.1 - from.1)
+        .times(to.0 - from.0)
+        .plus(ratio(from.0))
+        .times(1, 1000)
+    }
+
+    from = to
+  }
+
+  panic("{value} is outside the range")
+}
+
+// Points are on steps, so the nearest step is also the one whose place is nearest.
+fn Fader.value_at(self, place: Ratio) -> Int {
+  for value in 0..@high() {
+    if place.times(2).is_below(@place_of(value).plus(@place_of(value + 1))) { return value }
+  }
+
+  @high()
+}
+
+// The whole travel, in steps.
+fn Fader.length(self) -> Int { @high() + @notch_values().size * @width }
+
+// The place at a part of the travel.
+fn Fader.place_at(self, part: Ratio) -> Ratio {
+  var left = part.times(@length(), @high())
+  for notch in @notch_values() {
+    if left.is_below(@place_of(notch)) { break }
+    left = left.minus(ratio(@width, @high()))
+    if left.is_below(@place_of(notch)) { return @place_of(notch) }
+  }
+
+  left
+}
+
+test "a pot points at the value for its place" (fader: Fader, max_position: Positions) {
+  var panel = one_knob(:pot(Pot { max_position, takeover: :jump }), fader.parameter())
+  panel.move_pot("k", max_position)
+  for position in 0..=max_position {
+    panel.move_pot("k", position)
+    expect panel.value("p") == fader.value_at(fader.place_at(ratio(position, max_position)))
+  }
+}
