@@ -160,6 +160,7 @@ pub fn Panel.move_pot(edit self, knob: Str, position: Int) -> ignorable Change? 
     == (old @controls.get(knob) is some(:pot(was)) and 0 <= position <= was.pot.max_position)
 
   // In pickup mode, a knob does nothing until it reaches or crosses the value. Then it takes over.
+  // So does any other pot, unless it's gliding after a tapered value, which moves on ahead of it.
   claim if succeeds
       and old @controls.get(knob) is some(:pot(was))
       and (old @board).setting_of(knob) is some(current) {
@@ -167,9 +168,23 @@ pub fn Panel.move_pot(edit self, knob: Str, position: Int) -> ignorable Change? 
       if was.pot.takeover is :pickup { result is none }
     } else if was.position is some(from)
         and (position - from).abs() > was.pot.jitter
-        and not rules.is_as_left(was, position, current) {
+        and not rules.is_as_left(was, position, current)
+        and not rules.is_gliding_by_place(was, current) {
       @board.setting_of(knob)?.level == points_at(was.pot, position, current)
     }
+  }
+
+  // A turn never leaves behind a value that it has reached or crossed, even in such a glide.
+  claim if succeeds
+      and old @controls.get(knob) is some(:pot(was))
+      and (old @board).setting_of(knob) is some(current)
+      and rules.reaches(was, position, current)
+      and was.position is some(from)
+      and (position - from).abs() > was.pot.jitter
+      and not rules.is_as_left(was, position, current) {
+    aim = points_at(was.pot, position, current)
+    @board.setting_of(knob) is some(now)
+      and if position > from { now.level >= aim } else { now.level <= aim }
   }
 
   // A first reading changes nothing, and nor does a reading of a pot at rest that could be jitter.

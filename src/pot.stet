@@ -29,7 +29,12 @@ pub data Pot {
 // Which way a pot last moved, and the level that it left its parameter at. Once something else has
 // changed that level, the pot counts as being at rest, so that jitter can't undo a preset. The way
 // is none after a first reading, which may have come from a hand that's already turning the pot.
-pub data Heading { is_clockwise: Bool?, level: Level }
+pub data Heading {
+  is_clockwise: Bool?,
+  level: Level,
+  // Where a glide left a tapered value, so that moves of less than a step add up.
+  place: Place? = none,
+}
 
 fn Pot.is_end(self, position: Position) -> Bool { position == 0 or position == @max_position }
 
@@ -107,6 +112,19 @@ pub fn PotState.move(edit self, to: Position, setting: read Setting?) -> Level? 
 
   @mark(to)
   current = try setting
+  if @pot.takeover is :glide and current.curve is some(curve) {
+    place = glide_along(
+      curve,
+      resume_glide(curve, @heading?.place, current.level),
+      place_of(@pot, from, current, curve),
+      place_of(@pot, to, current, curve),
+    )
+
+    level = curve.level_at(place)
+    @heading = Heading { is_clockwise: to > from, level, place }
+    return level
+  }
+
   proof pointing_keeps_order(@pot, min(from, to), max(from, to), current)
   level =
     take_over(@pot.takeover, current, points_at(@pot, from, current), points_at(@pot, to, current))
@@ -190,4 +208,37 @@ fn glide(level: Level, from: Level, to: Level, top: Level) -> Level {
   // Halving each level, and not their difference, lets the smallest turns add up.
   if is_approaching { return (level + to / 2 - from / 2).clamp(0, top) }
   (level + 2 * (to - from)).clamp(min(level, to), max(level, to))
+}
+
+// A glide goes on from its last place, if that still gives the value.
+fn resume_glide(curve: Curve, last: Place?, level: Level) -> Place {
+  require level <= curve.top
+  claim result <= curve.end() and curve.level_at(result) == level
+
+  if last is some(place) and place <= curve.end() and curve.level_at(place) == level {
+    return place
+  }
+
+  curve.place_of(level)
+}
+
+// Where a tapered value's place goes when its pot turns from one place to another. The value moves
+// on while the pot comes toward it, so passing where it started isn't enough to meet it.
+fn glide_along(curve: Curve, place: Place, from: Place, to: Place) -> Place {
+  require max(place, max(from, to)) <= curve.end()
+  claim result <= curve.end()
+  claim (result <= place or to > from) and (result >= place or to < from)
+    or result == to and curve.level_at(from) == curve.level_at(place)
+
+  if curve.level_at(from) == curve.level_at(place) { return to }
+  if from == to { return place }
+
+  // Both of the pot's places were rounded up, so their difference can be short by nearly 1, which
+  // would send a tie down.
+  turn = to - from + 1
+  is_approaching = (to > from) == (place > from)
+  moved = place + if is_approaching { (turn + 1).floor_div(2) } else { 2 * turn }
+
+  // The value stays on its own side of the pot, and waits for it at an end.
+  if place > from { moved.clamp(to, curve.end()) } else { moved.clamp(0, to) }
 }

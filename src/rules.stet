@@ -62,6 +62,13 @@ pub spec fn reaches(state: PotState, position: Position, setting: Setting) -> Bo
   from <= setting.level <= to or to <= setting.level <= from
 }
 
+// The pot glides a tapered value, and hasn't met it yet.
+pub spec fn is_gliding_by_place(state: PotState, setting: Setting) -> Bool {
+  state.pot.takeover is :glide
+    and setting.parameter.taper is not :linear
+    and state.aim(setting) != setting.level
+}
+
 // Since its last reading the bank has changed, or something else has changed its value.
 pub spec fn is_at_rest(state: PotState, level: Int?) -> Bool {
   heading = state.heading else return true

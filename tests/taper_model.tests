@@ -94,3 +94,37 @@ test "a pot points at the value for its place" (fader: Fader, max_position: Posi
     expect panel.value("p") == fader.value_at(fader.place_at(ratio(position, max_position)))
   }
 }
+
+// Where the value's place goes when the pot's goes from one to another.
+fn Fader.glide(self, place: Ratio, from: Ratio, to: Ratio) -> Ratio {
+  if @value_at(from) == @value_at(place) { return to }
+  turn = to.minus(from)
+  is_coming = from.is_below(to) == from.is_below(place)
+  moved = place.plus(if is_coming { turn.times(1, 2) } else { turn.times(2) })
+  have_met = to.is_below(moved) != from.is_below(place)
+  if have_met { to } else { within_ends(moved) }
+}
+
+fn within_ends(place: Ratio) -> Ratio { ratio(place.over.clamp(0, place.under), place.under) }
+
+test "a glide moves the value's place" (
+  fader: Fader,
+  max_position: Positions,
+  first: u8,
+  readings: List<u8>,
+) {
+  var panel = one_knob(:pot(Pot { max_position, takeover: :glide }), fader.parameter())
+  var place = fader.place_of(fader.value(fader.start)), from = first % (max_position + 1)
+  panel.move_pot("k", from)
+  for reading in readings {
+    to = reading % (max_position + 1)
+    panel.move_pot("k", to)
+    place = fader.glide(
+      place,
+      fader.place_at(ratio(from, max_position)),
+      fader.place_at(ratio(to, max_position)),
+    )
+    expect panel.value("p") == fader.value_at(place)
+    from = to
+  }
+}

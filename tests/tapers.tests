@@ -94,3 +94,43 @@ test "the finest pot covers the widest tapers" {
   var panel = pot(parameter, 0xffff_ffff, each(Takeover.all))
   expect follow(edit panel, [0xffff_ffff, 0]) == [widest.high, widest.low]
 }
+
+test "a glide moves a place at half the pot's speed, in one reading or in many" {
+  var panel = pot(Parameter { ..cutoff, initial: 40 }, 3000, :glide)
+  stride = each(300, 1)
+  expect follow(edit panel, List.filled_by(300 / stride, n => (n + 1) * stride)).last()
+    is some(56 | 57)
+}
+
+test "a glide goes on past where the value started, until the pot meets it" {
+  var panel = pot(Parameter { ..level, initial: -300 }, 1000, :glide)
+  expect follow(edit panel, [400]) == [-180] and panel.show("k")?.hint == :turn_clockwise
+  expect follow(edit panel, [600, 250]) == [-90, -300] and panel.show("k")?.hint == :in_step
+}
+
+test "a gliding place chases a pot at twice its speed, and doesn't overtake it" {
+  var panel = pot(level, 1000, :glide)
+  panel.move_pot("k", 500)
+  panel.set("p", 0)
+  expect follow(edit panel, [450, 375, 125]) == [-60, -150, -450]
+}
+
+test "a gliding place waits at its end for the pot" {
+  var panel = pot(Parameter { ..level, initial: 0 }, 1000, :glide)
+  expect follow(edit panel, [600, 900, 875, 1000]) == [100, 100, 80, 100]
+}
+
+test "a glide stands still while its pot is in a notch" {
+  var panel = pot(Parameter { ..level, initial: 0, notches: [-300], notch_width: 100 }, 800, :glide)
+  expect follow(edit panel, [175, 225, 275, 345]) == [50, 50, 50, 70]
+}
+
+test "a new bank or a preset forgets a glide of less than a step" {
+  var panel = pot(Parameter { ..level, initial: 0 }, 1000, :glide)
+  expect follow(edit panel, [1, 2]) == [0, 0]
+  panel.select_bank("idle")
+  panel.select_bank("main")
+  expect follow(edit panel, [3, 4, 5, 7]) == [0, 0, 1, 1]
+  panel.set("p", 50)
+  expect follow(edit panel, [8, 9, 10]) == [50, 50, 51]
+}
