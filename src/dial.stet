@@ -2,6 +2,7 @@
 
 import ./drag { Angle, Drag, Leap, Swing, default_max_leap, degree, short_way }
 import ./setting { Level, Setting }
+import ./tapered_track
 import ./track
 
 pub type Sweep = Int where 1 <= it <= 1_000_000
@@ -43,25 +44,39 @@ pub fn DialState.move(edit self, to: Angle, setting: Setting) -> Level {
   ruler.level_at(place)
 }
 
-// Measures places along a parameter's track. A cell's center is at a multiple of `cell_size`.
+// Measures places along a parameter's track. A cell's center is at a multiple of `cell_size`. On a
+// tapered track, each unit of distance is a cell.
 type Ruler { setting: read Setting, cell_size: Int where 1 <= it <= 1_000_000 * degree }
 
 // A track that wraps has one more gap between cells, from its last to its first.
-fn Ruler.gaps(self) -> Size {
+fn Ruler.gaps(self) -> i128 {
+  if @setting.curve is not none { return tapered_track.length(@setting) }
   track.last_cell(@setting) + if @setting.parameter.wraps { 1 } else { 0 }
 }
 
-fn Ruler.end(self) -> i128 { i128(@gaps()) * @cell_size }
+fn Ruler.end(self) -> i128 { @gaps() * @cell_size }
 
 fn Ruler.cell_at(self, place: i128) -> Size {
-  require 0 <= place <= @end()
+  require 0 <= place <= @end() and @setting.curve is none
   claim result <= @gaps()
 
   Int((place + @cell_size / 2) / @cell_size)
 }
 
+// How far along a tapered track a place is, rounded up.
+fn Ruler.distance_at(self, place: i128) -> i128 {
+  require 0 <= place <= @end()
+  claim 0 <= result <= @gaps()
+
+  (place + @cell_size - 1) / @cell_size
+}
+
 fn Ruler.level_at(self, place: i128) -> Level {
   require 0 <= place <= @end()
+
+  if @setting.curve is some(curve) {
+    return curve.level_at(tapered_track.place_at(@setting, curve, @distance_at(place)))
+  }
 
   cell = @cell_at(place)
   track.level_at(@setting, if cell > track.last_cell(@setting) { 0 } else { cell })
@@ -73,6 +88,10 @@ fn Ruler.resume(self, last: i128?) -> i128 {
 
   if last is some(place) and 0 <= place <= @end() and @level_at(place) == @setting.level {
     return place
+  }
+
+  if @setting.curve is some(curve) {
+    return tapered_track.distance_of(@setting, curve) * @cell_size
   }
 
   i128(track.cell_of(@setting)) * @cell_size

@@ -25,3 +25,19 @@ pub fn place_at(setting: Setting, curve: Curve, distance: i128) -> Place {
 
   place
 }
+
+// How far along the travel the current level's place is. For a notch, that's its middle.
+pub fn distance_of(setting: Setting, curve: Curve) -> i128 {
+  require curve.top == setting.top
+  claim 0 <= result <= length(setting)
+    and place_at(setting, curve, result) == curve.place_of(setting.level)
+
+  width = i128(setting.notch_width) * grain
+  var distance: i128 = curve.place_of(setting.level)
+  for notch in reverse setting.notches {
+    start = curve.place_of(notch)
+    if distance > start { distance += width } else if distance == start { distance += width / 2 }
+  }
+
+  distance
+}

@@ -1,7 +1,7 @@
 // Tapers by points, beside a model in exact fractions that calls nothing of the package's. The
 // numbers are small, so that ties are common.
 
-import knobs { Parameter, Pot }
+import knobs { Dial, Parameter, Pot }
 import ./helpers { one_knob }
 
 type Ratio { over: Int, under: Int }
@@ -126,5 +126,21 @@ test "a glide moves the value's place" (
     )
     expect panel.value("p") == fader.value_at(place)
     from = to
+  }
+}
+
+type Swing = Int where -10 <= it <= 10
+
+test "a dial moves evenly along the travel" (fader: Fader, sweep: Positions, swings: List<Swing>) {
+  var panel = one_knob(:dial(Dial { sweep }), fader.parameter())
+  start = fader.value(fader.start)
+  half_widths = fader.notch_values().sum(notch => 1 + (start - notch).sign())
+  steps = fader.place_of(start).times(fader.high()).plus(ratio(half_widths * fader.width, 2))
+  var part = steps.times(1, fader.length()), degrees = 0
+  for swing in [0] + swings {
+    degrees += swing
+    panel.drag("k", F64(degrees), 0s)
+    part = within_ends(part.plus(ratio(swing, sweep)))
+    expect panel.value("p") == fader.value_at(fader.place_at(part))
   }
 }

@@ -1,4 +1,4 @@
-import knobs { Encoder, Indicator, Panel, Parameter, Pot, Takeover }
+import knobs { Dial, Encoder, Indicator, Panel, Parameter, Pot, Takeover }
 import ./helpers { cliff, cutoff, level, one_knob }
 
 fn shown_at(parameter: Parameter, value: Int, lights: Size = 0) -> Indicator {
@@ -133,4 +133,47 @@ test "a new bank or a preset forgets a glide of less than a step" {
   expect follow(edit panel, [3, 4, 5, 7]) == [0, 0, 1, 1]
   panel.set("p", 50)
   expect follow(edit panel, [8, 9, 10]) == [50, 50, 51]
+}
+
+// A dial whose drag has started at 0 degrees.
+fn dial(parameter: Parameter, sweep: Int = 270) -> Panel {
+  var panel = one_knob(:dial(Dial { sweep }), parameter)
+  expect panel.drag("k", 0.0, 0s) is none
+  panel
+}
+
+// Returns the value after each angle.
+fn circle(edit panel: Panel, angles: [F64]) -> List<Int> {
+  angles.map(degrees => {
+    panel.drag("k", degrees, 0s)
+    panel.value("p")
+  })
+}
+
+test "a third of a dial is a decade of a cutoff, in one move or in many" {
+  var panel = dial(cutoff)
+  moves = each(1, 900)
+  expect circle(edit panel, List.filled_by(moves, n => 90.0 * F64(n + 1) / F64(moves))).last()
+    == 200
+}
+
+test "dragging out and back restores the value, however steep the taper" {
+  widest = Parameter { ..cutoff, low: 1, high: cliff.high }
+  (parameter, initial) = each((cutoff, 12_345), (cliff, 12_345), (widest, widest.high - 1))
+  notches: List<knobs.Value> = each([], [initial], [initial - 1, initial + 1])
+  var panel = dial(Parameter { ..parameter, initial, notches }, each(270, 1_000_000))
+  expect circle(edit panel, [-30.0, -7.001, 0.0]).last() == initial
+}
+
+test "circling past the end of a taper stays there, and turning back leaves it at once" {
+  var panel = dial(cutoff)
+  expect circle(edit panel, [-90.0, 0.0, 120.0, 240.0, 360.0, 270.0, 180.0])[1..]
+    is [200, _, 20_000, 20_000, _, 200]
+}
+
+test "a drag on a taper goes on from a value that was set in the middle of it" {
+  var panel = dial(level, 100)
+  expect circle(edit panel, [25.0]) == [-300]
+  panel.set("p", 0)
+  expect circle(edit panel, [25.0, 37.5]) == [0, 50]
 }
