@@ -1,5 +1,6 @@
 // Turns clicks into steps: one each while they're slow, and more as they get faster.
 
+import ./curve { Curve, grain }
 import ./rescale { rescale }
 import ./rules
 import ./setting { Level, Setting, Steps }
@@ -48,8 +49,40 @@ pub fn Spin.turn(edit self, clicks: Clicks, at: Duration, setting: Setting) -> L
   @moved_at = at
 
   fast_pace = pace else return setting.level_after(clicks)
-  steps = clicks * click_size(@acceleration, fast_pace, setting.fastest_click)
+  size = click_size(@acceleration, fast_pace, setting.fastest_click)
+  steps = if size > 1 and setting.curve is some(curve) {
+    steps_along(curve, setting.level, clicks, size)
+  } else {
+    clicks * size
+  }
+
   setting.level_after(setting.stop_at_notch(steps))
+}
+
+// The steps that accelerated clicks take on a taper. Each click moves the place as far as `size`
+// steps would without one, and the level by at least one.
+fn steps_along(curve: Curve, from: Level, clicks: Clicks, size: Steps) -> Int {
+  require from <= curve.top
+  claim if clicks > 0 {
+    min(clicks, curve.top - from) <= result <= curve.top - from
+  } else {
+    -from <= result <= max(clicks, -from)
+  }
+
+  stride = i128(size) * grain
+  var level = from
+  for _ in 0..clicks.abs() {
+    place = curve.place_of(level)
+    if clicks > 0 {
+      if level == curve.top { break }
+      level = max(level + 1, curve.level_at(min(place + stride, curve.end())))
+    } else {
+      if level == 0 { break }
+      level = min(level - 1, curve.level_at(max(place - stride, 0)))
+    }
+  }
+
+  level - from
 }
 
 fn Spin.is_held(self, at: Duration, setting: Setting) -> Bool {

@@ -1,7 +1,7 @@
 // Tapers by points, beside a model in exact fractions that calls nothing of the package's. The
 // numbers are small, so that ties are common.
 
-import knobs { Dial, Parameter, Pot }
+import knobs { Dial, Encoder, Parameter, Pot }
 import ./helpers { one_knob }
 
 type Ratio { over: Int, under: Int }
@@ -143,4 +143,31 @@ test "a dial moves evenly along the travel" (fader: Fader, sweep: Positions, swi
     part = within_ends(part.plus(ratio(swing, sweep)))
     expect panel.value("p") == fader.value_at(fader.place_at(part))
   }
+}
+
+// The value after a click that would be so many steps without a taper.
+fn Fader.click(self, value: Int, steps: Int) -> Int {
+  aim = @value_at(@place_of(value).plus(ratio(steps, @high())))
+  if steps.abs() == 1 or aim == value { return (value + steps.sign()).clamp(0, @high()) }
+  passed = @notch_values().filter(notch => min(value, aim) < notch < max(value, aim))
+  passed.min_by(notch => (notch - value).abs()) else aim
+}
+
+test "each fast click moves the place, and at least a step" (
+  fader: Fader,
+  size: Count,
+  clicks: Count,
+) {
+  direction = each(1, -1)
+  var panel = one_knob(:encoder(Encoder {}), Parameter { ..fader.parameter(), fastest_click: size })
+  panel.turn("k", direction, 0s)
+  var value = fader.click(fader.value(fader.start), direction)
+  expect panel.value("p") == value
+
+  panel.turn("k", direction * clicks, 10ms)
+  for _ in 0..clicks {
+    if not fader.notch_values().has(value) { value = fader.click(value, direction * size) }
+  }
+
+  expect panel.value("p") == value
 }

@@ -1,4 +1,4 @@
-import knobs { Dial, Encoder, Indicator, Panel, Parameter, Pot, Takeover }
+import knobs { Dial, Encoder, Indicator, Panel, Parameter, Pot, Takeover, Wheel }
 import ./helpers { cliff, cutoff, level, one_knob }
 
 fn shown_at(parameter: Parameter, value: Int, lights: Size = 0) -> Indicator {
@@ -176,4 +176,37 @@ test "a drag on a taper goes on from a value that was set in the middle of it" {
   expect circle(edit panel, [25.0]) == [-300]
   panel.set("p", 0)
   expect circle(edit panel, [25.0, 37.5]) == [0, 50]
+}
+
+test "a fast click of an encoder or a wheel moves a cutoff's place, as far as a notch" {
+  parameter = Parameter { ..cutoff, initial: 199, notches: each([], [250]) }
+  var encoder = one_knob(:encoder(Encoder {}), parameter)
+  var wheel = one_knob(:wheel(Wheel {}), parameter)
+  wheel.drag("k", 0.0, 0s)
+  values = List.filled_by(3, n => {
+    expect encoder.turn("k", 1, n * 10ms) == wheel.drag("k", F64(n + 1) * 15.0, n * 10ms)
+    encoder.value("p")
+  })
+
+  if parameter.notches.is_empty() {
+    expect values is [200, 282 | 283, 398..=400]
+  } else {
+    expect values == [200, 250, 250]
+  }
+}
+
+test "a click that would be one step is still one step, however steep the taper" {
+  (fastest_click, pace) = each((999, 100ms), (999, 99ms), (1, 1ms))
+  var panel = one_knob(:encoder(Encoder {}), Parameter { ..cutoff, initial: 19_000, fastest_click })
+  expect panel.turn("k", 1, 0s)?.to == 19_001
+  expect panel.turn("k", 1, pace)?.to == 19_002
+  expect panel.turn("k", 3, 4 * pace)?.to == 19_005
+}
+
+test "the most and the largest clicks stop at the end of the widest taper" {
+  parameter = Parameter { ..cliff, initial: 0, fastest_click: 2_000_000_000_000 }
+  var panel = one_knob(:encoder(Encoder {}), parameter)
+  (direction, end) = each((1, cliff.high), (-1, cliff.low))
+  panel.turn("k", direction, 0s)
+  expect panel.turn("k", direction * 1_000_000, 1ms)?.to == end
 }
