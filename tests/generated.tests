@@ -1,6 +1,6 @@
 // What has to hold for any parameter and any knob, however oddly they're declared.
 
-import knobs { Kind, Panel, Parameter, Pot, Signals, Takeover }
+import knobs { Kind, Panel, Parameter, Pot, Signals, Takeover, Taper }
 import ./helpers { one_knob }
 
 type Shape {
@@ -11,6 +11,23 @@ type Shape {
   notches: List<u16>,
   width: u8,
   wraps: Bool,
+  layout: Layout,
+}
+
+// A taper that can be fitted to any range. Each point is a place, and a step.
+type Layout = linear | logarithmic | points(List<(u16, u16)>)
+
+fn Layout.taper(self, low: Int, step: Int, steps: Int) -> Taper {
+  match self {
+    :logarithmic if low > 0 => :logarithmic
+    :points(points) if steps > 1 and not points.is_empty() => {
+      places = Set.of(points.map(point => 1 + Int(point.0) % 999)).keys().sorted()
+      levels = Set.of(points.map(point => 1 + Int(point.1) % (steps - 1))).keys().sorted()
+      count = min(places.size, levels.size)
+      :points(List.filled_by(count, n => (places[n], low + levels[n] * step)))
+    }
+    else => :linear
+  }
 }
 
 fn Shape.value(self, n: Int) -> Int { @low + (n % (@steps + Int(2))) * (@step + Int(1)) }
@@ -25,6 +42,7 @@ fn Shape.parameter(self) -> Parameter {
     notches: @notches.map(n => @value(n)),
     notch_width: @width,
     wraps: @wraps,
+    taper: if @wraps { :linear } else { @layout.taper(@low, Int(@step) + 1, Int(@steps) + 1) },
   }
 }
 
@@ -80,6 +98,18 @@ test "following a pot's hint always brings it into step" (
   }
 }
 
+test "a pot's values never fall as it's turned up, from the low end to the high" (shape: Shape) {
+  parameter = shape.parameter()
+  var panel = one_knob(:pot(Pot { takeover: :jump }), parameter)
+  panel.move_pot("k", 1)
+  values = List.filled_by(128, position => {
+    panel.move_pot("k", position)
+    panel.value("p")
+  })
+
+  expect values.is_sorted() and values[0] == parameter.low and values[127] == parameter.high
+}
+
 test "a glide never moves a value more than twice as far as the pot" (
   start: u8,
   positions: List<u8>,
@@ -106,7 +136,8 @@ test "whatever a pot did before, its noise leaves a value that it's out of step 
   band: u8,
   noise: List<u8>,
 ) {
-  parameter = Parameter { name: "p", high: 31 }
+  taper: Taper = each(:linear, :logarithmic, :points([(100, 20), (900, 22)]))
+  parameter = Parameter { name: "p", low: 1, high: 32, taper }
   var panel = one_knob(:pot(Pot { max_position: 31, takeover, jitter }), parameter)
   if handover == :from_idle_bank { panel.select_bank("idle") }
   var position = Int(start % 32)
@@ -115,9 +146,9 @@ test "whatever a pot did before, its noise leaves a value that it's out of step 
     panel.move_pot("k", position)
   }
 
-  if handover == :preset and panel.value("p") == value % 32 { return }
+  if handover == :preset and panel.value("p") == 1 + value % 32 { return }
   if handover == :new_bank { panel.select_bank("idle") }
-  panel.set("p", value % 32)
+  panel.set("p", 1 + value % 32)
   panel.select_bank("main")
   if panel.show("k")?.hint == :in_step { return }
 
