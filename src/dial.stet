@@ -113,5 +113,14 @@ proof fn places_keep_order(ruler: Ruler, a: i128, b: i128) {
   require not ruler.setting.parameter.wraps and 0 <= a <= b <= ruler.end()
   claim ruler.level_at(a) <= ruler.level_at(b)
 
-  track.levels_keep_order(ruler.setting, ruler.cell_at(a), ruler.cell_at(b))
+  if ruler.setting.curve is some(curve) {
+    tapered_track.levels_keep_order(
+      ruler.setting,
+      curve,
+      ruler.distance_at(a),
+      ruler.distance_at(b),
+    )
+  } else {
+    track.levels_keep_order(ruler.setting, ruler.cell_at(a), ruler.cell_at(b))
+  }
 }

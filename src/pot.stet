@@ -1,6 +1,6 @@
 // A knob or a fader that has two ends, and reports its absolute position.
 
-import ./curve { Curve, Place }
+import ./curve { Curve, Place, never_falls }
 import ./rescale { rescale, rescale_up }
 import ./setting { Level, Setting }
 import ./tapered_track
@@ -112,6 +112,7 @@ pub fn PotState.move(edit self, to: Position, setting: read Setting?) -> Level? 
 
   @mark(to)
   current = try setting
+  proof pointing_keeps_order(@pot, min(from, to), max(from, to), current)
   if @pot.takeover is :glide and current.curve is some(curve) {
     place = glide_along(
       curve,
@@ -125,7 +126,6 @@ pub fn PotState.move(edit self, to: Position, setting: read Setting?) -> Level? 
     return level
   }
 
-  proof pointing_keeps_order(@pot, min(from, to), max(from, to), current)
   level =
     take_over(@pot.takeover, current, points_at(@pot, from, current), points_at(@pot, to, current))
   @heading = Heading { is_clockwise: to > from, level }
@@ -181,13 +181,26 @@ fn place_of(pot: Pot, position: Position, setting: Setting, curve: Curve) -> Pla
 proof fn pointing_keeps_order(pot: Pot, a: Position, b: Position, setting: Setting) {
   require a <= b <= pot.max_position
   claim points_at(pot, a, setting) <= points_at(pot, b, setting)
+  claim if setting.curve is some(curve) {
+    place_of(pot, a, setting, curve) <= place_of(pot, b, setting, curve)
+  }
 
-  last = track.last_cell(setting)
-  track.levels_keep_order(
-    setting,
-    rescale(a, pot.max_position, last),
-    rescale(b, pot.max_position, last),
-  )
+  if setting.curve is some(curve) {
+    length = tapered_track.length(setting)
+    tapered_track.levels_keep_order(
+      setting,
+      curve,
+      rescale_up(a, pot.max_position, length),
+      rescale_up(b, pot.max_position, length),
+    )
+  } else {
+    last = track.last_cell(setting)
+    track.levels_keep_order(
+      setting,
+      rescale(a, pot.max_position, last),
+      rescale(b, pot.max_position, last),
+    )
+  }
 }
 
 // Where a parameter goes when its pot turns from pointing at one level to pointing at another.
@@ -227,8 +240,23 @@ fn resume_glide(curve: Curve, last: Place?, level: Level) -> Place {
 fn glide_along(curve: Curve, place: Place, from: Place, to: Place) -> Place {
   require max(place, max(from, to)) <= curve.end()
   claim result <= curve.end()
-  claim (result <= place or to > from) and (result >= place or to < from)
-    or result == to and curve.level_at(from) == curve.level_at(place)
+  claim if to >= from { curve.level_at(result) >= curve.level_at(place) }
+  claim if to <= from { curve.level_at(result) <= curve.level_at(place) }
+  claim if curve.level_at(from) <= curve.level_at(place) {
+    curve.level_at(to) <= curve.level_at(result)
+  }
+
+  claim if curve.level_at(from) >= curve.level_at(place) {
+    curve.level_at(to) >= curve.level_at(result)
+  }
+
+  prove every a: Place {
+    every b: Place {
+      if a <= b <= curve.end() { curve.level_at(a) <= curve.level_at(b) }
+    }
+  } by {
+    never_falls(curve, a, b)
+  }
 
   if curve.level_at(from) == curve.level_at(place) { return to }
   if from == to { return place }

@@ -71,7 +71,13 @@ fn steps_along(curve: Curve, from: Level, clicks: Clicks, size: Steps) -> Int {
 
   stride = i128(size) * grain
   var level = from
-  for _ in 0..clicks.abs() {
+  for done in 0..clicks.abs() {
+    invariant if clicks > 0 {
+      min(from + done, curve.top) <= level <= curve.top
+    } else {
+      level <= max(from - done, 0)
+    }
+
     place = curve.place_of(level)
     if clicks > 0 {
       if level == curve.top { break }
