@@ -1,7 +1,11 @@
 // Laws about several calls. Each is a function that makes the calls, and is only here to be proved.
 
 import ./knobs { Panel, Position }
+import ./src/dial { Dial, DialState }
+import ./src/drag { Angle }
+import ./src/pot { Pot, pointing_keeps_order, points_at }
 import ./src/quadrature { Decoder, Detents, signals_at }
+import ./src/setting { Setting }
 
 // How a shaft seems to move between two readings, in quarters of a cycle. Bounce is any amount of
 // going back and forth.
@@ -155,4 +159,47 @@ fn ignores(edit panel: Panel, knob: Str, low: Int, high: Int, position: Int) -> 
   claim if succeeds { result and was_left_among(panel, knob, low, high) }
 
   panel.move_pot(knob, position) is none
+}
+
+// On any taper and with any notches, a later position never gives a lower value, and the two ends
+// give exactly the low and the high value.
+pub fn values_rise_from_end_to_end(
+  pot: Pot,
+  setting: Setting,
+  earlier: Position,
+  later: Position,
+) -> Bool {
+  proved require earlier <= later <= pot.max_position
+  claim result
+
+  proof pointing_keeps_order(pot, earlier, later, setting)
+  value_at(pot, setting, earlier) <= value_at(pot, setting, later)
+    and value_at(pot, setting, 0) == setting.parameter.low
+    and value_at(pot, setting, pot.max_position) == setting.parameter.high
+}
+
+fn value_at(pot: Pot, take setting: Setting, position: Position) -> Int {
+  proved require position <= pot.max_position
+
+  setting.move_to(points_at(pot, position, setting))
+  setting.value()
+}
+
+// On any taper, starting a drag changes nothing, and a move out and back restores a bounded value
+// unless it got to an end.
+pub fn a_dial_comes_back(dial: Dial, take setting: Setting, start: Angle, out: Angle) -> Bool {
+  proved require not setting.parameter.wraps
+  claim result
+
+  level = setting.level
+  var state = DialState(dial)
+  if state.move(start, setting) != level { return false }
+  spec at_start = state
+  setting.move_to(state.move(out, setting))
+  if setting.level == 0 or setting.level == setting.top { return true }
+
+  prove state.drag.swing_to(start) == -at_start.drag.swing_to(out)
+  back = state.move(start, setting)
+  prove state.place == at_start.place
+  back == level
 }

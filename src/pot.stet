@@ -178,7 +178,7 @@ fn place_of(pot: Pot, position: Position, setting: Setting, curve: Curve) -> Pla
   tapered_track.place_at(setting, curve, distance)
 }
 
-proof fn pointing_keeps_order(pot: Pot, a: Position, b: Position, setting: Setting) {
+pub proof fn pointing_keeps_order(pot: Pot, a: Position, b: Position, setting: Setting) {
   require a <= b <= pot.max_position
   claim points_at(pot, a, setting) <= points_at(pot, b, setting)
   claim if setting.curve is some(curve) {
