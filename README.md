@@ -1,5 +1,5 @@
 # knobs
-A Stet package that turns circular drags, noisy encoder clicks and physical knob positions into parameter changes, with acceleration, notches and pickup. You pass in readings and times, and get back values, rings of lights and hints. It reads no clock and no device.
+A Stet package that turns circular drags, noisy encoder clicks and physical knob positions into parameter changes, with acceleration, notches, tapers and pickup. You pass in readings and times, and get back values, rings of lights and hints. It reads no clock and no device.
 
 Add it with `stet add DIR local/knobs`, where DIR is this folder.
 
@@ -39,10 +39,10 @@ fn main() {
 82 in_step
 pan went from 0 to 1
 ```
-demo/main.stet is a longer program, with banks, a dial and rings.
+demo/main.stet is a longer program, with banks, a dial, rings and a taper.
 
 ## Parameters
-Values are whole numbers within ±10¹², in a unit of your choice, such as tenths of a decibel. For a curve such as a logarithmic frequency, apply your own to an indicator's `fraction`.
+Values are whole numbers within ±10¹², in a unit of your choice, such as tenths of a decibel. For a curve such as a logarithmic frequency, give the parameter a taper.
 
 | Field | Default | Meaning |
 |-|-|-|
@@ -53,6 +53,32 @@ Values are whole numbers within ±10¹², in a unit of your choice, such as tent
 | `notches` | none | Values that are easy to land on. |
 | `notch_width` | a 25th of the steps | The extra travel that a notch takes up on a pot or a dial, in steps. |
 | `ring` | `:bar` | Or `:dot`, or `:bar_from(value)` for a bar that grows both ways. |
+| `taper` | `:linear` | Or `:logarithmic`, or `:points([(place, value), …])`. |
+
+## Tapers
+A taper says what value lies at each *place* along a knob, from 0 to 1. Values, presets, notches and changes stay in the parameter's own units.
+
+```stet
+// Each third of a pot or a dial is a decade: 20, 200, 2000 and 20000 Hz.
+Parameter { name: "cutoff", low: 20, high: 20_000, taper: :logarithmic }
+
+// A fader in tenths of a decibel, with -30 dB a quarter of the way up and 0 dB at three quarters.
+Parameter { name: "level", low: -600, high: 100, taper: :points([(250, -300), (750, 0)]) }
+```
+- `:logarithmic` is low × (high ÷ low)^place, to within 0.0001 of a place. A `low` of zero or less is refused with `:bad_logarithm`.
+- `:points` joins the low end, the points and the high end by straight lines. It needs one or more points, with places from 1 to 999 thousandths and values strictly inside the range, and both have to rise strictly. A value that the parameter doesn't have is refused with `:bad_value`, and any other fault with `:bad_points`.
+- A parameter that wraps has to be linear, or it's refused with `:taper_wraps`.
+
+A place gives the nearest step, and a tie goes up. With a taper that isn't linear:
+
+| | What it does |
+|-|-|
+| A pot | Points at the value for its place. |
+| A glide | Moves the value's place at half or twice the pot's speed, until the pot catches the moving value. Small moves add up. |
+| A dial | Moves the place evenly over its sweep. Small moves add up. |
+| A click | Is still one step if it would have been one. If it would have been n, it moves the place by n ÷ the range's steps, and the value by at least one step. |
+| A notch | Takes the same share of a pot's or a dial's travel as without a taper, at its value's place. |
+| An indicator | Gives both fractions and its ring by the places of the values, without notch widths. |
 
 ## Knobs
 | Kind | Input | What it does |
@@ -85,15 +111,18 @@ Pass in each pot's position at start-up if you can, since its first reading only
 An unknown name, a declaration that doesn't fit together or an input that's out of range fails with a `Problem`, and changes nothing. An option that's outside its type, such as a `step` or `max_position` of 0, a `slow` that's less than `fast`, or a negative `lights`, is a compile error or a panic in your own code, so check any that come from a file.
 
 ## What's proved
+Each of these holds on every taper.
 - Switching banks never changes a value, or what a bank assigns.
 - In pickup mode, a pot changes nothing until it reaches or crosses the value. Once it does, with a reading that's more than `jitter` from both its marker and its last reading, the value goes to where it points. Outside jump mode, a value never moves against the pot.
+- A later position of a pot never points at a lower value, and its two ends point at exactly the low and the high value, with any notches.
 - A pot's first reading changes nothing. After a new bank, or a preset that its next reading finds has changed its value, a pot that nobody touches leaves the value alone, at any position and with any takeover. "Nobody touches" means that its readings and its marker are all within `jitter` of one another. After a new bank, and for as long as it's out of step, its last reading can stand in for its marker, so it doesn't matter how it was turned before. NOTES.md has the cases outside this in which noise can move a value.
 - A pot's hint is `:in_step` exactly when its marker points at the value.
 - One slow click is exactly one step, or none at a bounded end, whether it comes from `feed`, `turn` or a wheel. An input without a click changes neither the value nor the speed. A wheel clicks as its angles add up, and loses no part of a move that's within `max_leap`.
 - The decoder reports one click for each detent that the shaft arrives at, and no others, however the contacts bounce, as long as it sees one signal change at a time. `feed` gives it every reading, in any bank.
 - No signal, click or drag moves a bounded parameter against the direction of the turn, so it never wraps.
+- On a bounded parameter, starting to drag a dial changes nothing, and one move out and one back restores the value, unless it got to an end.
 - A value is always within its range, and on a step.
-- A knob changes only the value of its parameter in the current bank, and the `Change` says exactly how. `set` changes only the value that it names. Neither alters a parameter's range, notches, speed or ring. A call that's refused changes nothing.
+- A knob changes only the value of its parameter in the current bank, and the `Change` says exactly how. `set` changes only the value that it names. Neither alters a parameter's range, taper, notches, speed or ring. A call that's refused changes nothing.
 - A release or a new bank leaves nothing of a turn or a drag: no speed, no angle, and no part of a click or a step.
 - A panel starts with the parameters, initial values and assignments that were declared, and with no knob read or turned. Each knob keeps its declared options. Each notch counts once, and by default the notches take at most half of the travel.
 - Given arguments that are within their types, no arithmetic, index or lookup in the package can fail, and it has no checks that could panic at run time. Memory isn't bounded: a ring has as many lights as you ask for.
@@ -101,10 +130,11 @@ An unknown name, a declaration that doesn't fit together or an input that's out 
 ## What's only tested
 - Which declarations are accepted, and which `Problem` a refusal gives.
 - Reading degrees as an angle, and which value a pot points at between its ends. The proofs above take both as given.
-- How far a dial moves its value, the speed of a glide, and that a jump pot leaps.
+- That a taper has the shape that was declared: how close it is to the logarithm, its points, its ties, and where its notches lie.
+- How far a dial moves its value, that a drag of many moves comes back, the speed of a glide, and that a jump pot leaps.
 - Which small moves count as a turn while a pot isn't at rest.
 - That a preset, like a new bank, keeps noise from finishing a pot's last turn.
-- The acceleration curve, several clicks at once, stopping at a notch, `notch_hold`, and the default widths and speeds.
+- The acceleration curve, how far a fast click goes on a taper, several clicks at once, stopping at a notch, `notch_hold`, and the default widths and speeds.
 - Rings, fractions, and which way a hint points.
 
-The tests are examples, generated inputs, and a model that runs whole sessions with fast clicks, bounce, jitter, each takeover, wide notches and drags.
+The tests are examples, generated inputs, and a model that runs whole sessions with fast clicks, bounce, jitter, each takeover, wide notches and drags. A second model works out tapers by points in exact fractions.

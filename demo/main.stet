@@ -8,6 +8,7 @@ fn synthesizer() -> Panel {
     Parameter { name: "reverb", high: 100 },
     Parameter { name: "pan", low: -50, high: 50, initial: -45, notches: [0], ring: :bar_from(0) },
     Parameter { name: "drive", high: 10, initial: 2 },
+    Parameter { name: "cutoff", low: 20, high: 20_000, initial: 1000, taper: :logarithmic },
   ]
 
   controls = [
@@ -19,6 +20,7 @@ fn synthesizer() -> Panel {
   banks = [
     Bank { name: "effects", assignments: [("fader", "reverb"), ("screen", "drive")] },
     Bank { name: "mixer", assignments: [("fader", "volume"), ("encoder", "pan")] },
+    Bank { name: "filter", assignments: [("fader", "cutoff")] },
   ]
 
   Panel(parameters, controls, banks)
@@ -34,9 +36,9 @@ table advice(hint: Hint) -> Str {
 fn draw(panel: Panel, knob: Str, caption: Str) {
   shown = panel.show(knob, lights: 21) else return
   ring = shown.ring.map(is_on => if is_on { "#" } else { "." }).join("")
-  value = "{shown.value}".pad_start(4)
+  value = "{shown.value}".pad_start(3)
   Console.print(
-    "  {caption.pad_end(18)}{shown.parameter.pad_end(7)}{ring}{value}{advice(shown.hint)}"
+    "  {caption.pad_end(18)}{shown.parameter.pad_end(7)}{ring} {value}{advice(shown.hint)}"
   )
 }
 
@@ -81,9 +83,19 @@ fn spin_to_the_center(edit panel: Panel) {
   }
 }
 
+fn sweep_the_filter(edit panel: Panel) {
+  Console.print("The fader picks up a logarithmic cutoff, where each octave has the same travel.")
+  panel.select_bank("filter")
+  for position in [60, 85, 127, 42, 1, 0] {
+    panel.move_pot("fader", position)
+    draw(panel, "fader", "position {position}")
+  }
+}
+
 fn main() {
   var panel = synthesizer()
   circle_the_dial(edit panel)
   pick_up_the_volume(edit panel)
   spin_to_the_center(edit panel)
+  sweep_the_filter(edit panel)
 }

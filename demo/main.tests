@@ -1,6 +1,6 @@
 import system { FakeLog, FakeStdout }
 
-test "the demo shows a dial's end, a pickup and a notch" {
+test "the demo shows a dial's end, a pickup, a notch and a taper" {
   var stdout = FakeStdout.new()
   code = with Console = edit stdout, Log = FakeLog.new() { main() }
   expect code == 0
@@ -26,5 +26,12 @@ test "the demo shows a dial's end, a pickup and a notch" {
       5 clicks at 15ms  pan    ..........#..........   0
       10 clicks at 15ms pan    ..........#..........   0
       1 click at 500ms  pan    ..........#..........   1
+    The fader picks up a logarithmic cutoff, where each octave has the same travel.
+      position 60       cutoff ############......... 1000  turn up
+      position 85       cutoff ##############....... 2037
+      position 127      cutoff ##################### 20000
+      position 42       cutoff ########............. 196
+      position 1        cutoff #....................  21
+      position 0        cutoff #....................  20
     """
 }
