@@ -250,6 +250,7 @@ fn glide_along(curve: Curve, place: Place, from: Place, to: Place) -> Place {
     curve.level_at(to) >= curve.level_at(result)
   }
 
+  // The code keeps places in order, and this carries that over to their levels.
   prove every a: Place {
     every b: Place {
       if a <= b <= curve.end() { curve.level_at(a) <= curve.level_at(b) }

@@ -3,7 +3,7 @@
 // The travel is as long as it would be without a taper, but is measured as finely as places are.
 // Each notch's width is inserted at its value's place, and the curve fills the rest.
 
-import ./curve { Curve, Place, grain, never_falls }
+import ./curve { Curve, Place, grain }
 import ./setting { Level, Setting }
 import ./track
 
@@ -59,7 +59,6 @@ pub proof fn levels_keep_order(setting: Setting, curve: Curve, a: i128, b: i128)
   claim curve.level_at(place_at(setting, curve, a)) <= curve.level_at(place_at(setting, curve, b))
 
   squeezing_keeps_order(a, b, curve, setting.notches, setting.notch_width * grain)
-  never_falls(curve, place_at(setting, curve, a), place_at(setting, curve, b))
 }
 
 // Where a distance ends up once each notch's width is taken out.
