@@ -54,3 +54,5 @@ A taper says what value lies at each place from 0 to 1. It's linear (the default
   - If a pot that's already at rest is nudged by less than `jitter`, that isn't seen until noise adds to it. That may be after another preset, which a jump pot then undoes. Measuring afresh from each preset would hide a slow turn while a value is automated.
   - If a pot that's in step is nudged by less than `jitter`, noise can add to that even after a new bank, and take the value along by up to twice `jitter` positions. Otherwise noise alone could put the pot out of step.
 - Encoders with a detent at every signal change aren't decoded, since one bounce there looks just like a click. Declared as `:half_cycle`, one gives a step for every two detents, or its clicks can be decoded elsewhere and passed to `turn`.
+- A tapered place is rounded up by at most a ten-billionth of a step, or a few times that for each reading of a glide. So a place that's as little as that short of a tie goes up too.
+- A logarithmic taper keeps a table of up to 16 KB.
