@@ -1,10 +1,10 @@
 # Notes
 
 ## Open questions
-None.
+- In fine mode, a tenth of a click of 1 to 4 steps rounds to no step at all. That would break rule 3 for a slow click, and then rule 12 for a brisk one, so such a click is one step. If several slow clicks should make up one step instead, rule 3 and SPEC.md have to change.
 
 ## Rules that must always hold
-Each of these holds on every taper.
+Each of these holds on every taper, with fine mode on or off.
 1. Switching banks never changes a value.
 2. In pickup mode, a knob does nothing until it reaches or crosses the value.
 3. One slow click is exactly one step.
@@ -14,6 +14,9 @@ Each of these holds on every taper.
 7. A knob changes only the parameter that it's assigned in the current bank.
 8. A pot that nobody touches leaves its value alone. A new bank puts it at rest, and so does a reading which finds that something else has changed its value. It then changes nothing, at any position, while its readings and its marker are all within `jitter` of one another. While it's out of step, its last reading before it was put at rest can stand in for its marker.
 9. A later place never gives a lower value, and the two ends give exactly the low and the high value.
+10. Switching fine mode on or off never changes a value, or makes one jump at the next move.
+11. A click never goes further in fine mode than it would have without it.
+12. A faster click is never smaller than a slower one. That's its size, before a notch stops or holds it.
 
 ## Other rules
 - A slow click doesn't stick at a notch. A notch stops and holds only fast clicks.
@@ -46,6 +49,14 @@ A taper says what value lies at each place from 0 to 1. It's linear (the default
 - A dial moves the place evenly, and small moves add up. Starting a drag changes nothing, and dragging out and back, short of an end, restores the value.
 - A click of one step is still one step, even if it's fast. A click of n steps moves n ÷ the range's steps from the value's place, and at least one step. Clicks that arrive together are taken one by one.
 - Fractions and rings go by the places of the values, without notch widths.
+
+### Fine mode
+It covers the whole panel, starts off, and stays as it is through a new bank or a release. It doesn't affect pots.
+- A dial moves a tenth as far along its travel, notch widths included, and small moves add up. `max_leap` goes by the finger's real angle.
+- A click has a tenth of its size, to the nearest step, and is at least one step. A tie gives the larger size, in either direction. Clicks that arrive together each have that size.
+- On a taper, it moves the value as any click of that size does. So one that has shrunk to one step moves exactly one.
+- A fast click that has shrunk to one step is still fast, so a notch stops and holds it. A wheel clicks at the same angles.
+- Switching in the middle of a drag or a turn keeps a dial's place within a step, a wheel's part of a click, the speed, and a notch's hold.
 
 ### Known limits
 - Readings can't tell jitter from a hand, so rule 8 covers only a pot that's at rest. Noise can move a value in four cases:
