@@ -46,13 +46,16 @@ pub type Leap = drag.Leap
 
 pub const no_acceleration: spin.Acceleration = spin.no_acceleration
 
-pub type Panel { board: Board, controls: Map<Text, Control> }
+pub type Panel { board: Board, controls: Map<Text, Control>, is_fine: Bool = false }
   // A knob keeps the options that it was declared with.
   claim every method {
     every name: Text {
       @controls.get(name)?.kind() == (old @controls).get(name)?.kind()
     }
   }
+
+  // Only the caller switches fine mode, so it outlasts a new bank or a release.
+  claim every method except [set_fine_mode] { @is_fine == old @is_fine }
 
 // This lets the laws in proved.stet say where a pot is.
 internal spec fn Panel.pot(self, knob: Str) -> pot.PotState? {
@@ -67,7 +70,7 @@ internal spec fn Panel.is_in_step(self, knob: Str) -> Bool {
     and state.aim(current) == current.level
 }
 
-// The first bank starts out selected.
+// The first bank starts out selected, and fine mode starts off.
 pub fn Panel.new(parameters: [Parameter], knobs: [Knob], banks: [Bank]) -> Panel fails Problem {
   claim if succeeds {
     every knob in knobs {
@@ -77,7 +80,9 @@ pub fn Panel.new(parameters: [Parameter], knobs: [Knob], banks: [Bank]) -> Panel
     }
   }
 
-  claim if succeeds { result.board.starts_as(parameters, banks) }
+  claim if succeeds {
+    result.board.starts_as(parameters, banks) and not result.is_in_fine_mode()
+  }
 
   var controls = Map<Text, Control>()
   for knob in knobs { declare(edit controls, knob.name, Control(knob.kind)) }
@@ -129,6 +134,18 @@ pub fn Panel.select_bank(edit self, bank: Str) fails Problem {
   if bank == @board.bank { return }
   @board.select(bank)
   for _, edit control in @controls { control.settle() }
+}
+
+pub fn Panel.is_in_fine_mode(self) -> Bool { @is_fine }
+
+// In fine mode a dial moves a tenth as far. You can switch in the middle of a drag.
+pub fn Panel.set_fine_mode(edit self, is_on: Bool) {
+  claim @is_in_fine_mode() == is_on
+
+  // No value changes, and every drag and turn goes on from where it has got to.
+  claim identical(@board, old @board) and identical(@controls, old @controls)
+
+  @is_fine = is_on
 }
 
 // What to show for a knob that has a ring of so many lights, or none if the current bank gives it
@@ -362,7 +379,7 @@ pub fn Panel.drag(edit self, knob: Str, degrees: F64, at: Duration) -> ignorable
   angle = angle_of(degrees) else fail :bad_angle(knob)
   level = match edit control {
     :wheel(state) => state.move(angle, at, try @board.setting_of(knob))
-    :dial(state) => state.move(angle, try @board.setting_of(knob))
+    :dial(state) => state.move(angle, try @board.setting_of(knob), @is_fine)
     :pot(_) | :encoder(_) => fail :wrong_kind(knob)
   }
 

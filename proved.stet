@@ -185,21 +185,27 @@ fn value_at(pot: Pot, take setting: Setting, position: Position) -> Int {
   setting.value()
 }
 
-// On any taper, starting a drag changes nothing, and a move out and back restores a bounded value
-// unless it got to an end.
-pub fn a_dial_comes_back(dial: Dial, take setting: Setting, start: Angle, out: Angle) -> Bool {
+// On any taper and in either mode, starting a drag changes nothing, and a move out and back
+// restores a bounded value unless it got to an end.
+pub fn a_dial_comes_back(
+  dial: Dial,
+  take setting: Setting,
+  start: Angle,
+  out: Angle,
+  is_fine: Bool,
+) -> Bool {
   proved require not setting.parameter.wraps
   claim result
 
   level = setting.level
   var state = DialState(dial)
-  if state.move(start, setting) != level { return false }
+  if state.move(start, setting, is_fine) != level { return false }
   spec at_start = state
-  setting.move_to(state.move(out, setting))
+  setting.move_to(state.move(out, setting, is_fine))
   if setting.level == 0 or setting.level == setting.top { return true }
 
   prove state.drag.swing_to(start) == -at_start.drag.swing_to(out)
-  back = state.move(start, setting)
+  back = state.move(start, setting, is_fine)
   prove state.place == at_start.place
   back == level
 }

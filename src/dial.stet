@@ -1,11 +1,17 @@
 // An on-screen knob whose value follows a circular drag, at any speed.
 
-import ./drag { Angle, Drag, Leap, Swing, default_max_leap, degree, short_way }
+import ./drag { Angle, Drag, Leap, default_max_leap, degree, full_turn, short_way }
+import ./fine { fine_ratio }
 import ./setting { Level, Setting }
 import ./tapered_track
 import ./track
 
 pub type Sweep = Int where 1 <= it <= 1_000_000
+
+// A thousandth of a degree turns a dial by one tick in fine mode, and otherwise by `fine_ratio`.
+const ticks_per_degree = degree * fine_ratio
+
+type Ticks = Int where -full_turn * fine_ratio < it < full_turn * fine_ratio
 
 pub data Dial {
   // The degrees of drag that cover a parameter's range. The default is 270, or a whole turn for a
@@ -19,7 +25,7 @@ pub type DialState {
   pub readonly dial: Dial,
   pub readonly drag: Drag,
   // Where the drag has got to along the track. A cell is as many of these units as the sweep has
-  // thousandths of a degree, so nothing is rounded as moves add up.
+  // ticks, so nothing is rounded as moves add up, in either mode.
   pub readonly place: i128? = none,
 }
   claim @drag.max_leap == @dial.max_leap
@@ -29,13 +35,14 @@ pub fn DialState.new(dial: Dial) -> DialState { DialState { dial, drag: Drag(dia
 pub fn DialState.release(edit self) { self = DialState(@dial) }
 
 // Takes the pointer's angle, and returns the level that it asks for.
-pub fn DialState.move(edit self, to: Angle, setting: Setting) -> Level {
+pub fn DialState.move(edit self, to: Angle, setting: Setting, is_fine: Bool) -> Level {
   claim if not setting.parameter.wraps { setting.goes_with(short_way(old @drag.angle, to), result) }
 
   sweep = @dial.sweep else if setting.parameter.wraps { 360 } else { 270 }
-  ruler = Ruler { setting, cell_size: sweep * degree }
+  ruler = Ruler { setting, cell_size: sweep * ticks_per_degree }
   from = ruler.resume(@place)
-  place = ruler.slide(from, @drag.move(to))
+  swing = @drag.move(to)
+  place = ruler.slide(from, if is_fine { swing } else { swing * fine_ratio })
   proof if not setting.parameter.wraps {
     places_keep_order(ruler, min(from, place), max(from, place))
   }
@@ -46,7 +53,7 @@ pub fn DialState.move(edit self, to: Angle, setting: Setting) -> Level {
 
 // Measures places along a parameter's track. A cell's center is at a multiple of `cell_size`. On a
 // tapered track, each unit of distance is a cell.
-type Ruler { setting: read Setting, cell_size: Int where 1 <= it <= 1_000_000 * degree }
+type Ruler { setting: read Setting, cell_size: Int where 1 <= it <= 1_000_000 * ticks_per_degree }
 
 // A track that wraps has one more gap between cells, from its last to its first.
 fn Ruler.gaps(self) -> i128 {
@@ -98,14 +105,14 @@ fn Ruler.resume(self, last: i128?) -> i128 {
 }
 
 // What's turned past a bounded end is forgotten, so turning back has an effect at once.
-fn Ruler.slide(self, from: i128, swing: Swing) -> i128 {
+fn Ruler.slide(self, from: i128, ticks: Ticks) -> i128 {
   require 0 <= from <= @end()
   claim 0 <= result <= @end()
   claim if not @setting.parameter.wraps {
-    (result <= from or swing > 0) and (result >= from or swing < 0)
+    (result <= from or ticks > 0) and (result >= from or ticks < 0)
   }
 
-  to = from + i128(swing) * @gaps()
+  to = from + i128(ticks) * @gaps()
   if @setting.parameter.wraps { (to % @end() + @end()) % @end() } else { min(max(to, 0), @end()) }
 }
 
