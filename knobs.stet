@@ -138,7 +138,8 @@ pub fn Panel.select_bank(edit self, bank: Str) fails Problem {
 
 pub fn Panel.is_in_fine_mode(self) -> Bool { @is_fine }
 
-// In fine mode a dial moves a tenth as far. You can switch in the middle of a drag.
+// In fine mode a dial moves a tenth as far, and a click has a tenth of its size but at least one
+// step. You can switch in the middle of a drag or a turn.
 pub fn Panel.set_fine_mode(edit self, is_on: Bool) {
   claim @is_in_fine_mode() == is_on
 
@@ -332,7 +333,7 @@ pub fn Panel.turn(edit self, knob: Str, clicks: Int, at: Duration) -> ignorable 
   edit control = @controls.get(knob) else fail :unknown_knob(knob)
   :encoder(state) = edit control else fail :wrong_kind(knob)
   count = Clicks.of(clicks) else fail :too_many_clicks(knob, clicks)
-  level = state.spin.turn(count, at, try @board.setting_of(knob))
+  level = state.spin.turn(count, at, try @board.setting_of(knob), @is_fine)
   @board.apply(knob, level)
 }
 
@@ -378,7 +379,7 @@ pub fn Panel.drag(edit self, knob: Str, degrees: F64, at: Duration) -> ignorable
   edit control = @controls.get(knob) else fail :unknown_knob(knob)
   angle = angle_of(degrees) else fail :bad_angle(knob)
   level = match edit control {
-    :wheel(state) => state.move(angle, at, try @board.setting_of(knob))
+    :wheel(state) => state.move(angle, at, try @board.setting_of(knob), @is_fine)
     :dial(state) => state.move(angle, try @board.setting_of(knob), @is_fine)
     :pot(_) | :encoder(_) => fail :wrong_kind(knob)
   }

@@ -1,6 +1,7 @@
 // Turns clicks into steps: one each while they're slow, and more as they get faster.
 
 import ./curve { Curve, grain }
+import ./fine { fine_size }
 import ./rescale { rescale }
 import ./rules
 import ./setting { Level, Setting, Steps }
@@ -37,7 +38,13 @@ pub fn Spin.new(acceleration: Acceleration) -> Spin { Spin { acceleration } }
 pub fn Spin.stop(edit self) { @last = none }
 
 // Takes clicks that arrived together, and returns the level that they ask for.
-pub fn Spin.turn(edit self, clicks: Clicks, at: Duration, setting: Setting) -> Level {
+pub fn Spin.turn(
+  edit self,
+  clicks: Clicks,
+  at: Duration,
+  setting: Setting,
+  is_fine: Bool,
+) -> Level {
   claim if not setting.parameter.wraps { setting.goes_with(clicks, result) }
   claim rules.steps_exactly(old self, clicks, at, setting, setting.value_at(result))
   claim rules.remembers(old self, self, clicks, at)
@@ -49,7 +56,8 @@ pub fn Spin.turn(edit self, clicks: Clicks, at: Duration, setting: Setting) -> L
   @moved_at = at
 
   fast_pace = pace else return setting.level_after(clicks)
-  size = click_size(@acceleration, fast_pace, setting.fastest_click)
+  full_size = click_size(@acceleration, fast_pace, setting.fastest_click)
+  size = if is_fine { fine_size(full_size) } else { full_size }
   steps = if size > 1 and setting.curve is some(curve) {
     steps_along(curve, setting.level, clicks, size)
   } else {

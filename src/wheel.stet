@@ -29,7 +29,13 @@ pub fn WheelState.new(wheel: Wheel) -> WheelState {
 pub fn WheelState.release(edit self) { self = WheelState(@wheel) }
 
 // Takes the pointer's angle, and returns the level that it asks for.
-pub fn WheelState.move(edit self, to: Angle, at: Duration, setting: Setting) -> Level {
+pub fn WheelState.move(
+  edit self,
+  to: Angle,
+  at: Duration,
+  setting: Setting,
+  is_fine: Bool,
+) -> Level {
   spec clicks = (old self).travel_to(to) / full_turn
 
   claim if not setting.parameter.wraps { setting.goes_with(short_way(old @drag.angle, to), result) }
@@ -39,7 +45,7 @@ pub fn WheelState.move(edit self, to: Angle, at: Duration, setting: Setting) -> 
 
   travel = @carry + @drag.move(to) * @wheel.clicks_per_turn
   @carry = travel % full_turn
-  @spin.turn(travel / full_turn, at, setting)
+  @spin.turn(travel / full_turn, at, setting, is_fine)
 }
 
 // How far it is from its last click once the pointer is at this angle, in the units of `carry`.

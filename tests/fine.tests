@@ -1,4 +1,4 @@
-import knobs { Bank, Dial, Knob, Panel, Parameter, Pot }
+import knobs { Bank, Dial, Encoder, Knob, Panel, Parameter, Pot, Wheel }
 import ./helpers { cliff, cutoff, one_knob }
 
 const gain = Parameter { name: "p", high: 1000, initial: 500 }
@@ -84,4 +84,71 @@ test "the least fine move counts on the longest sweep of the widest taper" {
   var panel = dial(parameter, is_fine: true, sweep: 1_000_000)
   expect panel.drag("k", 0.001, 0s)?.to == 400_000
   expect panel.drag("k", 0.0, 0s)?.to == 0
+}
+
+// An encoder that had its first click at 0s, and was then switched to fine mode.
+fn turning(parameter: Parameter, direction: Int = 1) -> Panel {
+  var panel = one_knob(:encoder(Encoder {}), parameter)
+  panel.turn("k", direction, 0s)
+  panel.set_fine_mode(true)
+  panel
+}
+
+test "a turn keeps its speed when the mode is switched, and each fine click is a tenth" {
+  var panel = turning(gain)
+  expect panel.value("p") == 501
+  expect panel.turn("k", 1, 10ms)?.to == 506
+  expect panel.turn("k", 3, 40ms)?.to == 521
+  panel.set_fine_mode(false)
+  expect panel.turn("k", 1, 50ms)?.to == 571
+}
+
+test "a fine click is rounded to the nearest step, but never to none" {
+  (fastest_click, size) = each((1, 1), (4, 1), (5, 1), (14, 1), (15, 2), (24, 2), (25, 3))
+  (direction, clicks) = (each(1, -1), each(1, 3))
+  var panel = turning(Parameter { ..gain, fastest_click }, direction)
+  expect panel.turn("k", direction * clicks, 10ms)?.to == 500 + direction * (1 + clicks * size)
+}
+
+test "a fine click is a tenth of the size for its speed, and a slow one is one step" {
+  // Without fine mode, these would be 1, 2, 45, 178 and 400 steps.
+  (pace, size) = each((100ms, 1), (95ms, 1), (70ms, 5), (40ms, 18), (10ms, 40))
+  var panel = turning(Parameter { ..gain, fastest_click: 400 })
+  expect panel.turn("k", 1, pace)?.to == 501 + size
+}
+
+test "a notch stops and holds fine clicks" {
+  var panel = turning(Parameter { ..gain, notches: [504] })
+  expect panel.value("p") == 501
+  expect panel.turn("k", 1, 10ms)?.to == 504
+  expect panel.turn("k", 1, 20ms) is none
+  panel.set_fine_mode(false)
+  expect panel.turn("k", 1, 30ms) is none
+}
+
+test "a notch stops and holds fast clicks that have shrunk to one step" {
+  var panel = turning(Parameter { ..gain, fastest_click: 4, notches: [504] })
+  expect panel.turn("k", 5, 10ms)?.to == 504
+  expect panel.turn("k", 1, 20ms) is none
+  expect panel.turn("k", 1, 120ms)?.to == 505
+}
+
+test "a wheel clicks at the same angles in fine mode, wherever it's switched" {
+  var panel = one_knob(:wheel(Wheel {}), Parameter { ..gain, fastest_click: 25 })
+  panel.drag("k", 0.0, 0s)
+  expect panel.drag("k", each(15.0, 29.0), 0s)?.to == 501
+  panel.set_fine_mode(true)
+  expect panel.drag("k", 30.0, 10ms)?.to == 504
+  expect panel.drag("k", 44.999, 20ms) is none
+}
+
+test "a fine click on a taper moves the place as any click of its size does" {
+  var panel = turning(Parameter { ..cutoff, initial: 199 })
+  expect panel.value("p") == 200
+  expect panel.turn("k", 1, 10ms)?.to == 207
+}
+
+test "a click that has shrunk to one step is one step, however steep the taper" {
+  var panel = turning(Parameter { ..cutoff, initial: 19_000, fastest_click: 14 })
+  expect panel.turn("k", 3, 10ms)?.to == 19_004
 }
