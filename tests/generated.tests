@@ -1,6 +1,6 @@
 // What has to hold for any parameter and any knob, however oddly they're declared.
 
-import knobs { Kind, Panel, Parameter, Pot, Signals, Takeover, Taper }
+import knobs { Dial, Encoder, Kind, Panel, Parameter, Pot, Signals, Takeover, Taper }
 import ./helpers { one_knob }
 
 type Shape {
@@ -46,7 +46,14 @@ fn Shape.parameter(self) -> Parameter {
   }
 }
 
-type Input = position(u16) | signals(Signals) | clicks(i8) | angle(F64) | preset(u16) | bank(Bool)
+type Input =
+  | position(u16)
+  | signals(Signals)
+  | clicks(i8)
+  | angle(F64)
+  | preset(u16)
+  | bank(Bool)
+  | fine(Bool)
 
 fn send(edit panel: Panel, shape: Shape, input: Input, at: Duration) {
   match input {
@@ -56,6 +63,7 @@ fn send(edit panel: Panel, shape: Shape, input: Input, at: Duration) {
     :angle(degrees) => _ = panel.drag("k", degrees, at)
     :preset(n) => panel.set("p", shape.value(n))
     :bank(is_main) => panel.select_bank(if is_main { "main" } else { "idle" })
+    :fine(is_on) => panel.set_fine_mode(is_on)
   }
 }
 
@@ -76,6 +84,75 @@ test "any input at any time leaves a declared value, and an unbroken bar" (
     expect parameter.low <= shown.value <= parameter.high
     expect (shown.value - parameter.low) % parameter.step == 0
     expect shown.ring.size == lights and shown.ring.reversed().is_sorted()
+  }
+}
+
+test "switching fine mode on and back changes no answer, and a pot ignores the mode" (
+  shape: Shape,
+  kind: Kind,
+  inputs: List<(Input, u8)>,
+) {
+  var plain = one_knob(kind, shape.parameter()), now = 0s
+  var switched = copy plain
+  for (input, gap) in inputs {
+    now += Int(gap) * 1ms
+    switched.set_fine_mode(not plain.is_in_fine_mode())
+    expect switched.show("k") == plain.show("k")
+    if kind is not :pot(_) { switched.set_fine_mode(plain.is_in_fine_mode()) }
+    send(edit plain, shape, input, now) catch _ { continue }
+    send(edit switched, shape, input, now)
+    expect switched.show("k") == plain.show("k")
+  }
+}
+
+type Tenths = Int where -120 <= it <= 120
+
+test "a fine drag gives the values of one that's a tenth as long" (
+  shape: Shape,
+  sweep: knobs.Sweep?,
+  moves: List<(Tenths, Bool)>,
+) {
+  var plain = one_knob(:dial(Dial { sweep }), shape.parameter())
+  plain.drag("k", 0.0, 0s)
+  var switched = copy plain, plain_tenths = 0, switched_tenths = 0
+  for (tenths, is_fine) in moves {
+    plain_tenths += tenths
+    switched_tenths += if is_fine { 10 * tenths } else { tenths }
+    switched.set_fine_mode(is_fine)
+    expect switched.drag("k", F64(switched_tenths) / 10.0, 0s)
+      == plain.drag("k", F64(plain_tenths) / 10.0, 0s)
+  }
+}
+
+type Burst = Int where 1 <= it <= 4
+
+// How far some clicks take the value, if each takes this long after a click at 0s.
+fn reach(take panel: Panel, is_fine: Bool, clicks: Int, pace: Duration) -> Int {
+  panel.set_fine_mode(is_fine)
+  change = panel.turn("k", clicks, pace * clicks.abs()) else return 0
+  (change.to - change.from) * clicks.sign()
+}
+
+test "a fine click never goes further, and a faster one goes as far unless it's held" (
+  shape: Shape,
+  fastest: u16,
+  burst: Burst,
+  is_clockwise: Bool,
+) {
+  parameter = Parameter { ..shape.parameter(), wraps: false, fastest_click: Int(fastest) + 1 }
+  var panel = one_knob(:encoder(Encoder {}), parameter)
+  direction = if is_clockwise { 1 } else { -1 }
+  panel.turn("k", direction, 0s)
+
+  var slower = 0
+  for ms in reverse 0..=100 {
+    fine = reach(panel, true, direction * burst, ms * 1ms)
+    expect fine <= reach(panel, false, direction * burst, ms * 1ms)
+    is_held = ms < 100 and burst * ms < 250 and panel.show("k")?.is_on_notch == true
+    expect if is_held { fine == 0 } else { fine >= slower }
+
+    // A slow click passes a notch that would stop a fast one.
+    if ms < 100 or parameter.notches.is_empty() { slower = fine }
   }
 }
 

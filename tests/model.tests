@@ -26,7 +26,7 @@ table Gap | ticks: Int {
   back    | -1
 }
 
-// A click of the wheel is 30 degrees.
+// A click of the wheel is 30 degrees. A tenth of each arc is a whole number of degrees.
 table Arc | degrees: Int {
   click   | 30
   most    | 20
@@ -38,7 +38,18 @@ type Small = Int where 0 <= it <= 2
 type Nudge = Int where -2 <= it <= 2
 
 // How the panel is declared. The right fader always picks up.
-type Setup { takeover: Takeover = :pickup, jitter: Small = 0, notch_width: Small = 0 }
+type Setup {
+  takeover: Takeover = :pickup,
+  jitter: Small = 0,
+  notch_width: Small = 0,
+  reach: Reach = :short,
+}
+
+// The steps in a click at full speed, and at half of it, which gives a quarter of the extra steps.
+table Reach | fastest: knobs.Steps | brisk: Int {
+  short     | 5                    | 2
+  long      | 25                   | 7
+}
 
 // A fader has one position for each value, and the notch's width besides.
 fn Setup.max_position(self) -> Int { 9 + @notch_width }
@@ -68,6 +79,7 @@ type Step =
   // A finger goes on round a knob, and stays there until it's lifted.
   | circle(Touch, Bool, Arc, Gap)
   | lift(Touch)
+  | fine(Bool)
 
 fn sign(is_clockwise: Bool) -> Int {
   if is_clockwise { 1 } else { -1 }
@@ -85,7 +97,7 @@ fn new_panel(setup: Setup) -> Panel {
     name: name.name,
     high: 9,
     wraps: name == :hue,
-    fastest_click: 5,
+    fastest_click: setup.reach.fastest,
     notches: [notch_of(name)],
     notch_width: setup.notch_width,
   })
@@ -126,6 +138,7 @@ fn perform(edit panel: Panel, model: Model, step: Step) {
       }
     }
     :lift(touch) => panel.release(touch.name)
+    :fine(is_on) => panel.set_fine_mode(is_on)
   }
 }
 
@@ -179,6 +192,7 @@ type Click { at: Int, direction: Int, moved_at: Int }
 type Model {
   setup: Setup,
   page: Page = :first,
+  is_fine: Bool = false,
   values: [Int; 3] = [0; 3],
   sliders: [Slider; 2] = [Slider {}; 2],
   now: Int = 0,
@@ -219,6 +233,7 @@ fn Model.perform(edit self, step: Step) {
       @circle(touch, sign(is_clockwise) * arc.degrees)
     }
     :lift(touch) => @lift(touch)
+    :fine(is_on) => @is_fine = is_on
   }
 }
 
@@ -322,8 +337,16 @@ fn Model.click(edit self, knob: Str, direction: Int) {
   @last_clicks[knob] = Click { at: @now, direction, moved_at }
   if is_held { return }
 
-  // Half of full speed gives a quarter of the four extra steps.
-  for _ in 0..if gap == 0 { 5 } else if gap == 1 { 2 } else { 1 } {
+  size: Int = if gap == 0 {
+    @setup.reach.fastest
+  } else if gap == 1 {
+    @setup.reach.brisk
+  } else {
+    1
+  }
+
+  tenth = size / 10 + if size % 10 >= 5 or size < 10 { 1 } else { 0 }
+  for _ in 0..if @is_fine { tenth } else { size } {
     @step(name, direction)
     if @values[Int(name)] == notch_of(name) { return }
   }
@@ -355,7 +378,9 @@ fn Model.circle(edit self, touch: Touch, degrees: Int) {
   @angles[Int(touch)] += degrees
   name = @target(touch.name) else return
   turned = if degrees.abs() > 120 { 0 } else { degrees }
-  if touch == :dial { return @turn_dial(name, turned) }
+  if touch == :dial {
+    return @turn_dial(name, if @is_fine { turned / 10 } else { turned })
+  }
 
   @wheel_turned += turned
   if @wheel_turned.abs() >= 30 {
@@ -388,6 +413,7 @@ fn compare(setup: Setup, steps: [Step]) {
   for step in steps {
     perform(edit panel, model, step)
     model.perform(step)
+    expect panel.is_in_fine_mode() == model.is_fine
     for name in Name.all { expect panel.value(name.name) == model.values[Int(name)] }
     for fader in Fader.all { expect panel.show(fader.name)?.hint == model.hint(fader) }
   }

@@ -131,16 +131,23 @@ test "a glide moves the value's place" (
 
 type Swing = Int where -10 <= it <= 10
 
-test "a dial moves evenly along the travel" (fader: Fader, sweep: Positions, swings: List<Swing>) {
+test "a dial moves evenly along the travel, and a tenth as far in fine mode" (
+  fader: Fader,
+  sweep: Positions,
+  swings: List<(Swing, Bool)>,
+) {
   var panel = one_knob(:dial(Dial { sweep }), fader.parameter())
   start = fader.value(fader.start)
   half_widths = fader.notch_values().sum(notch => 1 + (start - notch).sign())
   steps = fader.place_of(start).times(fader.high()).plus(ratio(half_widths * fader.width, 2))
   var part = steps.times(1, fader.length()), degrees = 0
-  for swing in [0] + swings {
+  panel.drag("k", 0.0, 0s)
+  expect panel.value("p") == start
+  for (swing, is_fine) in swings {
     degrees += swing
+    panel.set_fine_mode(is_fine)
     panel.drag("k", F64(degrees), 0s)
-    part = within_ends(part.plus(ratio(swing, sweep)))
+    part = within_ends(part.plus(ratio(swing, if is_fine { 10 * sweep } else { sweep })))
     expect panel.value("p") == fader.value_at(fader.place_at(part))
   }
 }
@@ -159,7 +166,9 @@ test "each fast click moves the place, and at least a step" (
   clicks: Count,
 ) {
   direction = each(1, -1)
-  var panel = one_knob(:encoder(Encoder {}), Parameter { ..fader.parameter(), fastest_click: size })
+  (is_fine, fastest_click) = each((false, Int(size)), (true, 10 * size - 5), (true, 10 * size + 4))
+  var panel = one_knob(:encoder(Encoder {}), Parameter { ..fader.parameter(), fastest_click })
+  panel.set_fine_mode(is_fine)
   panel.turn("k", direction, 0s)
   var value = fader.click(fader.value(fader.start), direction)
   expect panel.value("p") == value
