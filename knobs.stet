@@ -63,6 +63,14 @@ internal spec fn Panel.pot(self, knob: Str) -> pot.PotState? {
   state
 }
 
+// These let them say how an encoder was last turned, and what a knob controls.
+internal spec fn Panel.encoder_spin(self, knob: Str) -> spin.Spin? {
+  :encoder(state) = try @controls.get(knob) else return none
+  state.spin
+}
+
+internal spec fn Panel.setting_of(self, knob: Str) -> setting.Setting? { @board.setting_of(knob) }
+
 // The knob is a pot that points at its parameter's value.
 internal spec fn Panel.is_in_step(self, knob: Str) -> Bool {
   @pot(knob) is some(state)

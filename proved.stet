@@ -6,6 +6,7 @@ import ./src/drag { Angle }
 import ./src/pot { Pot, pointing_keeps_order, points_at }
 import ./src/quadrature { Decoder, Detents, signals_at }
 import ./src/setting { Setting }
+import ./src/spin { Clicks, fine_goes_no_further, slower_goes_no_further }
 
 // How a shaft seems to move between two readings, in quarters of a cycle. Bounce is any amount of
 // going back and forth.
@@ -208,4 +209,58 @@ pub fn a_dial_comes_back(
   back = state.move(start, setting, is_fine)
   prove state.place == at_start.place
   back == level
+}
+
+// How far some clicks take an encoder's value, in the direction of the turn.
+fn reach(take panel: Panel, knob: Str, clicks: Clicks, at: Duration, is_fine: Bool) -> Int {
+  panel.set_fine_mode(is_fine)
+  change = panel.turn(knob, clicks, at) else return 0
+  if clicks > 0 { change.to - change.from } else { change.from - change.to }
+}
+
+// On any taper and with any notches, clicks never take a bounded value further in fine mode.
+pub fn fine_clicks_go_no_further(panel: Panel, knob: Str, clicks: Clicks, at: Duration) -> Bool {
+  proved require panel.encoder_spin(knob) is not none
+  proved require panel.setting_of(knob) is some(setting) and not setting.parameter.wraps
+  claim succeeds and result
+
+  proof if panel.encoder_spin(knob) is some(spin) and panel.setting_of(knob) is some(setting) {
+    fine_goes_no_further(spin, clicks, at, setting)
+  }
+
+  reach(panel, knob, clicks, at, is_fine: true) <= reach(panel, knob, clicks, at, is_fine: false)
+}
+
+// In either mode, a click that comes sooner after the last takes a bounded value at least as far,
+// unless it starts on a notch, which may hold it.
+pub fn a_faster_click_goes_as_far(
+  panel: Panel,
+  knob: Str,
+  click: Clicks,
+  sooner: Duration,
+  later: Duration,
+  is_fine: Bool,
+) -> Bool {
+  proved require click is -1 | 1
+  proved require panel.encoder_spin(knob)?.last is some(last) and last.at <= sooner <= later
+  proved require panel.setting_of(knob) is some(setting)
+    and not setting.parameter.wraps
+    and not setting.notches.has(setting.level)
+  claim succeeds and result
+
+  proof if panel.encoder_spin(knob) is some(spin) and panel.setting_of(knob) is some(setting) {
+    slower_goes_no_further(spin, click, sooner, later, setting, is_fine)
+  }
+
+  reach(panel, knob, click, later, is_fine) <= reach(panel, knob, click, sooner, is_fine)
+}
+
+// On any taper, a fine move of a dial ends where a plain one that's a tenth as long would.
+pub fn a_fine_move_is_a_tenth(state: DialState, setting: Setting, near: Angle, far: Angle) -> Bool {
+  proved require state.drag.swing_to(far) == 10 * state.drag.swing_to(near)
+  claim result
+
+  var fine = state, plain = state
+  fine.move(far, setting, is_fine: true) == plain.move(near, setting, is_fine: false)
+    and fine.place == plain.place
 }

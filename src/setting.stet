@@ -168,6 +168,8 @@ pub fn Setting.stop_at_notch(self, steps: Int) -> Int {
     not min(@level, @level + result) < notch < max(@level, @level + result)
   }
 
+  claim if result != steps and not @parameter.wraps { @notches.has(@level + result) }
+
   var reach = steps.abs()
   for notch in @notches {
     ahead = (notch - @level) * steps.sign()

@@ -1,6 +1,8 @@
 // Turns clicks into steps: one each while they're slow, and more as they get faster.
 
-import ./curve { Curve, grain }
+part spin_order
+
+import ./curve { Curve, grain, never_falls }
 import ./fine { fine_size }
 import ./rescale { rescale }
 import ./rules
@@ -58,6 +60,11 @@ pub fn Spin.turn(
   fast_pace = pace else return setting.level_after(clicks)
   full_size = click_size(@acceleration, fast_pace, setting.fastest_click)
   size = if is_fine { fine_size(full_size) } else { full_size }
+  fast_level(setting, clicks, size)
+}
+
+// The level that fast clicks of this size lead to.
+fn fast_level(setting: Setting, clicks: Clicks, size: Steps) -> Level {
   steps = if size > 1 and setting.curve is some(curve) {
     steps_along(curve, setting.level, clicks, size)
   } else {
@@ -77,6 +84,8 @@ fn steps_along(curve: Curve, from: Level, clicks: Clicks, size: Steps) -> Int {
     -from <= result <= max(clicks, -from)
   }
 
+  claim from + result == walk(curve, from, clicks, size)
+
   stride = i128(size) * grain
   var level = from
   for done in 0..clicks.abs() {
@@ -85,6 +94,9 @@ fn steps_along(curve: Curve, from: Level, clicks: Clicks, size: Steps) -> Int {
     } else {
       level <= max(from - done, 0)
     }
+
+    invariant walk(curve, level, clicks - done * clicks.sign(), size)
+      == walk(curve, from, clicks, size)
 
     place = curve.place_of(level)
     if clicks > 0 {
