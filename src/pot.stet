@@ -256,6 +256,7 @@ fn glide_along(curve: Curve, place: Place, from: Place, to: Place) -> Place {
       if a <= b <= curve.end() { curve.level_at(a) <= curve.level_at(b) }
     }
   } by {
+    // The order of places is the order of their levels.
     never_falls(curve, a, b)
   }
 

@@ -121,7 +121,7 @@ proof fn faster_is_never_smaller(
     >= size_at(acceleration, slower, fastest, is_fine)
 }
 
-// The same, if they come at this time.
+// The size of each of the clicks, if they arrive at this time.
 spec fn Spin.size_for(
   self,
   clicks: Clicks,
