@@ -46,7 +46,7 @@ A taper says what value lies at each place from 0 to 1. It's linear (the default
 - A notch takes the same share of a pot's or a dial's travel as without a taper, at its value's place.
 - A glide moves the value's place at half or twice the speed of the pot's place, which stands still inside a notch. They meet when the pot catches the moving value, or comes to point at it. Passing where the value was before the reading isn't enough, though it is on a linear parameter.
 - A glide's small moves add up, until the pot is put at rest.
-- A dial moves the place evenly, and small moves add up. Starting a drag changes nothing, and dragging out and back, short of an end, restores the value.
+- A dial moves the place evenly, and small moves add up. Starting a drag changes nothing, and dragging out and back in one mode, short of an end, restores the value.
 - A click of one step is still one step, even if it's fast. A click of n steps moves n ÷ the range's steps from the value's place, and at least one step. Clicks that arrive together are taken one by one.
 - Fractions and rings go by the places of the values, without notch widths.
 

@@ -1,5 +1,5 @@
 # knobs
-A Stet package that turns circular drags, noisy encoder clicks and physical knob positions into parameter changes, with acceleration, notches, tapers and pickup. You pass in readings and times, and get back values, rings of lights and hints. It reads no clock and no device.
+A Stet package that turns circular drags, noisy encoder clicks and physical knob positions into parameter changes, with acceleration, notches, tapers, pickup and a fine mode. You pass in readings and times, and get back values, rings of lights and hints. It reads no clock and no device.
 
 Add it with `stet add DIR local/knobs`, where DIR is this folder.
 
@@ -39,7 +39,7 @@ fn main() {
 82 in_step
 pan went from 0 to 1
 ```
-demo/main.stet is a longer program, with banks, a dial, rings and a taper.
+demo/main.stet is a longer program, with banks, a dial, rings, a taper and fine mode.
 
 ## Parameters
 Values are whole numbers within ±10¹², in a unit of your choice, such as tenths of a decibel. For a curve such as a logarithmic frequency, give the parameter a taper.
@@ -101,17 +101,37 @@ An input returns a `Change { parameter, from, to }`, or none if no value changed
 
 Pass in each pot's position at start-up if you can, since its first reading only says where it is. A half-cycle encoder rests in two ways, so `feed` it its pins at start-up, or give them as `at_rest`. Otherwise its first click can be lost, or go the wrong way. Poll an encoder fast enough to see every change, since a click in which both signals change at once is dropped.
 
+## Fine mode
+Fine mode lets a hand home in on a value, as when Shift is held. It covers the whole panel, starts off, and stays as it is through a new bank or a release.
+
+```stet
+// On a dial from 0 to 1000, 27 degrees is 100 steps, or 10 while Shift is held.
+panel.set_fine_mode(is_shift_held)
+panel.drag("dial", degrees, at)
+```
+
+| | What it does in fine mode |
+|-|-|
+| A dial | Moves a tenth as far along its travel, on any taper. Small moves add up. `max_leap` still goes by the finger's real angle. |
+| A click | Has a tenth of its size, to the nearest step with a tie going up, but is at least one step. So a slow click is still one step, and a click of 25 becomes 3. On a taper, it then moves the value as any click of that size does. |
+| A wheel | Clicks at the same angles. |
+| A notch | Stops and holds fast clicks as usual, even those that have shrunk to one step. |
+| A pot | Works as usual. |
+
+You can switch at any time, and no value changes. A drag goes on from where it has got to, and a turn keeps its speed.
+
 ## The rest of a panel
 | Call | What it does |
 |-|-|
 | `value(parameter)`, `set(parameter, value)` | Read a value, or set it from a preset. |
 | `bank()`, `select_bank(name)` | Read or switch the bank. The first starts out selected. |
+| `is_in_fine_mode()`, `set_fine_mode(is_on)` | Read or switch fine mode. |
 | `show(knob, lights: 15)` | Returns an `Indicator`, or none if the knob has no parameter in this bank. It has `parameter`, `value`, `fraction`, `knob_fraction`, `is_on_notch`, a `ring` of Bools and a `hint`: `:in_step`, `:turn_clockwise`, `:turn_counterclockwise` or `:unknown`. |
 
 An unknown name, a declaration that doesn't fit together or an input that's out of range fails with a `Problem`, and changes nothing. An option that's outside its type, such as a `step` or `max_position` of 0, a `slow` that's less than `fast`, or a negative `lights`, is a compile error or a panic in your own code, so check any that come from a file.
 
 ## What's proved
-Each of these holds on every taper.
+Each of these holds on every taper, with fine mode on or off.
 - Switching banks never changes a value, or what a bank assigns.
 - In pickup mode, a pot changes nothing until it reaches or crosses the value. Once it does, with a reading that's more than `jitter` from both its marker and its last reading, the value goes to where it points. Outside jump mode, a value never moves against the pot.
 - A later position of a pot never points at a lower value, and its two ends point at exactly the low and the high value, with any notches.
@@ -120,7 +140,10 @@ Each of these holds on every taper.
 - One slow click is exactly one step, or none at a bounded end, whether it comes from `feed`, `turn` or a wheel. An input without a click changes neither the value nor the speed. A wheel clicks as its angles add up, and loses no part of a move that's within `max_leap`.
 - The decoder reports one click for each detent that the shaft arrives at, and no others, however the contacts bounce, as long as it sees one signal change at a time. `feed` gives it every reading, in any bank.
 - No signal, click or drag moves a bounded parameter against the direction of the turn, so it never wraps.
-- On a bounded parameter, starting to drag a dial changes nothing, and one move out and one back restores the value, unless it got to an end.
+- On a bounded parameter, starting to drag a dial changes nothing, and one move out and one back in the same mode restores the value, unless it got to an end.
+- Fine mode starts off, and only `set_fine_mode` switches it. That changes no value, and nothing about any knob: no angle, no speed, and no part of a click or a step.
+- From wherever a drag has got to, a dial's move ends in exactly the same place as a fine move of ten times the angle, if that's within `max_leap`.
+- Clicks that are passed to `turn` never take a bounded value further in fine mode than they would without it. In either mode, one such click that comes sooner after the last takes it at least as far, unless it starts on a notch, which may hold it.
 - A value is always within its range, and on a step.
 - A knob changes only the value of its parameter in the current bank, and the `Change` says exactly how. `set` changes only the value that it names. Neither alters a parameter's range, taper, notches, speed or ring. A call that's refused changes nothing.
 - A release or a new bank leaves nothing of a turn or a drag: no speed, no angle, and no part of a click or a step.
@@ -135,6 +158,7 @@ Each of these holds on every taper.
 - Which small moves count as a turn while a pot isn't at rest.
 - That a preset, like a new bank, keeps noise from finishing a pot's last turn.
 - The acceleration curve, how far a fast click goes on a taper, several clicks at once, stopping at a notch, `notch_hold`, and the default widths and speeds.
+- That a fine click is a tenth of the size, how fine clicks compare on a wheel or a parameter that wraps, that the panel passes its mode to a dial, and that a pot ignores it.
 - Rings, fractions, and which way a hint points.
 
-The tests are examples, generated inputs, and a model that runs whole sessions with fast clicks, bounce, jitter, each takeover, wide notches and drags. A second model works out tapers by points in exact fractions.
+The tests are examples, generated inputs, and a model that runs whole sessions with fast clicks, bounce, jitter, each takeover, wide notches, drags and switches of fine mode. A second model works out tapers by points in exact fractions.

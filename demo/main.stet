@@ -20,7 +20,7 @@ fn synthesizer() -> Panel {
   banks = [
     Bank { name: "effects", assignments: [("fader", "reverb"), ("screen", "drive")] },
     Bank { name: "mixer", assignments: [("fader", "volume"), ("encoder", "pan")] },
-    Bank { name: "filter", assignments: [("fader", "cutoff")] },
+    Bank { name: "filter", assignments: [("fader", "cutoff"), ("screen", "cutoff")] },
   ]
 
   Panel(parameters, controls, banks)
@@ -92,10 +92,28 @@ fn sweep_the_filter(edit panel: Panel) {
   }
 }
 
+fn home_in(edit panel: Panel) {
+  Console.print("A finger drags the cutoff too far, and holds Shift to come back to 440.")
+  for (degrees, is_shift_held) in [
+    (0, false),
+    (60, false),
+    (122, false),
+    (116, true),
+    (110, true),
+  ] {
+    panel.set_fine_mode(is_shift_held)
+    panel.drag("screen", F64(degrees), 0s)
+    draw(panel, "screen", "{degrees} degrees{if panel.is_in_fine_mode() { ", fine" } else { "" }}")
+  }
+
+  panel.release("screen")
+}
+
 fn main() {
   var panel = synthesizer()
   circle_the_dial(edit panel)
   pick_up_the_volume(edit panel)
   spin_to_the_center(edit panel)
   sweep_the_filter(edit panel)
+  home_in(edit panel)
 }

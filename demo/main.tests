@@ -1,6 +1,6 @@
 import system { FakeLog, FakeStdout }
 
-test "the demo shows a dial's end, a pickup, a notch and a taper" {
+test "the demo shows a dial's end, a pickup, a notch, a taper and fine mode" {
   var stdout = FakeStdout.new()
   code = with Console = edit stdout, Log = FakeLog.new() { main() }
   expect code == 0
@@ -33,5 +33,11 @@ test "the demo shows a dial's end, a pickup, a notch and a taper" {
       position 42       cutoff ########............. 196
       position 1        cutoff #....................  21
       position 0        cutoff #....................  20
+    A finger drags the cutoff too far, and holds Shift to come back to 440.
+      0 degrees         cutoff #....................  20
+      60 degrees        cutoff #####................  93
+      122 degrees       cutoff ##########........... 454
+      116 degrees, fine cutoff ##########........... 447
+      110 degrees, fine cutoff ##########........... 440
     """
 }
