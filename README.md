@@ -132,33 +132,53 @@ An unknown name, a declaration that doesn't fit together or an input that's out 
 
 ## What's proved
 Each of these holds on every taper, with fine mode on or off.
-- Switching banks never changes a value, or what a bank assigns.
-- In pickup mode, a pot changes nothing until it reaches or crosses the value. Once it does, with a reading that's more than `jitter` from both its marker and its last reading, the value goes to where it points. Outside jump mode, a value never moves against the pot.
-- A later position of a pot never points at a lower value, and its two ends point at exactly the low and the high value, with any notches.
-- A pot's first reading changes nothing. After a new bank, or a preset that its next reading finds has changed its value, a pot that nobody touches leaves the value alone, at any position and with any takeover. "Nobody touches" means that its readings and its marker are all within `jitter` of one another. After a new bank, and for as long as it's out of step, its last reading can stand in for its marker, so it doesn't matter how it was turned before. NOTES.md has the cases outside this in which noise can move a value.
-- A pot's hint is `:in_step` exactly when its marker points at the value.
-- One slow click is exactly one step, or none at a bounded end, whether it comes from `feed`, `turn` or a wheel. An input without a click changes neither the value nor the speed. A wheel clicks as its angles add up, and loses no part of a move that's within `max_leap`.
-- The decoder reports one click for each detent that the shaft arrives at, and no others, however the contacts bounce, as long as it sees one signal change at a time. `feed` gives it every reading, in any bank.
-- No signal, click or drag moves a bounded parameter against the direction of the turn, so it never wraps.
-- On a bounded parameter, starting to drag a dial changes nothing, and one move out and one back in the same mode restores the value, unless it got to an end.
-- Fine mode starts off, and only `set_fine_mode` switches it. That changes no value, and nothing about any knob: no angle, no speed, and no part of a click or a step.
-- From wherever a drag has got to, a dial's move ends in exactly the same place as a fine move of ten times the angle, if that's within `max_leap`.
-- Clicks that are passed to `turn` never take a bounded value further in fine mode than they would without it. In either mode, one such click that comes sooner after the last takes it at least as far, unless it starts on a notch, which may hold it.
+
+**Values and banks**
 - A value is always within its range, and on a step.
-- A knob changes only the value of its parameter in the current bank, and the `Change` says exactly how. `set` changes only the value that it names. Neither alters a parameter's range, taper, notches, speed or ring. A call that's refused changes nothing.
-- A release or a new bank leaves nothing of a turn or a drag: no speed, no angle, and no part of a click or a step.
-- A panel starts with the parameters, initial values and assignments that were declared, and with no knob read or turned. Each knob keeps its declared options. Each notch counts once, and by default the notches take at most half of the travel.
-- Given arguments that are within their types, no arithmetic, index or lookup in the package can fail, and it has no checks that could panic at run time. Memory isn't bounded: a ring has as many lights as you ask for.
+- Switching banks never changes a value, or what a bank assigns.
+- A knob changes only the value of its parameter in the current bank, and the `Change` says exactly how. `set` changes only the value that it names. Neither alters a parameter's range, taper, notches, speed or ring.
+- A call that's refused changes nothing.
+- A panel starts with the parameters, initial values and assignments that were declared, and with no knob read or turned. Each knob keeps its declared options.
+- Each notch counts once, and by default the notches take at most half of the travel.
+- Given arguments that are within their types, no call panics. Memory isn't bounded: a ring has as many lights as you ask for.
+
+**Pots.** Where a pot points goes by its marker, which is within `jitter` of its last reading.
+- A pot's first reading changes nothing.
+- In pickup mode, a pot changes nothing until it reaches or crosses the value. The value then goes to where the pot points, if that reading is more than `jitter` from both the marker and the last reading.
+- Outside jump mode, a value never moves against the pot.
+- A later position never points at a lower value, and the two ends point at exactly the low and the high value, with any notches.
+- A pot's hint is `:in_step` exactly when it points at the value.
+- After a new bank, or once a reading finds that a preset has changed its value, a pot leaves the value alone while its readings and its marker are all within `jitter` of one another.
+- After a new bank, a pot that's out of step does so wherever its marker is. It's enough that its readings are within `jitter` of one another, counting the last one before the switch.
+
+Noise can still move a value in other cases, which NOTES.md lists.
+
+**Clicks and drags**
+- One slow click is exactly one step, or none past a bounded end, whether it comes from `feed`, `turn` or a wheel. An input without a click changes neither the value nor the speed.
+- `feed` finds one click for each new detent that the shaft arrives at, and no others, however the contacts bounce and in any bank. That's if the encoder starts at its `at_rest` signals, and you pass in every change.
+- A wheel clicks as its angles add up, and loses no part of a move that's within `max_leap`.
+- No signal, click or drag moves a bounded parameter against the direction of the turn, so it never wraps.
+- On a bounded parameter, starting to drag a dial changes nothing. If the drag's first move is taken straight back in the same mode, that restores the value, unless it got to an end.
+- A new bank ends every drag, and a release ends its own knob's. That leaves no angle, no speed, and no part of a wheel's click or a dial's step.
+- A new bank makes an encoder's next click slow. It keeps the signals so far, so a click that's under way counts in the new bank.
+
+**Fine mode**
+- It starts off, and only `set_fine_mode` switches it. That changes no value, and nothing about any knob: no angle, no speed, and no part of a click or a step.
+- At any point in a drag, a dial's move ends exactly where a fine move of ten times the angle would, if that's within `max_leap`.
+- Clicks that are passed to `turn` never take a bounded value further in fine mode than they would without it.
+- In either mode, a click that's passed to `turn` takes a bounded value at least as far if it comes sooner after the last. The exception is one that starts on a notch, which may hold it.
 
 ## What's only tested
 - Which declarations are accepted, and which `Problem` a refusal gives.
 - Reading degrees as an angle, and which value a pot points at between its ends. The proofs above take both as given.
 - That a taper has the shape that was declared: how close it is to the logarithm, its points, its ties, and where its notches lie.
-- How far a dial moves its value, that a drag of many moves comes back, the speed of a glide, and that a jump pot leaps.
+- That `drag` hands a dial its mode, and keeps its place from one move to the next. Coming back and moving a tenth as far are proved of the dial alone, and rely on that.
+- How far a dial moves its value, and that it comes back after several moves or in the middle of a drag.
+- The speed of a glide, and that a jump pot leaps.
 - Which small moves count as a turn while a pot isn't at rest.
 - That a preset, like a new bank, keeps noise from finishing a pot's last turn.
 - The acceleration curve, how far a fast click goes on a taper, several clicks at once, stopping at a notch, `notch_hold`, and the default widths and speeds.
-- That a fine click is a tenth of the size, how fine clicks compare on a wheel or a parameter that wraps, that the panel passes its mode to a dial, and that a pot ignores it.
+- That a fine click is a tenth of the size, how fine clicks compare on a wheel or a parameter that wraps, and that a pot ignores fine mode.
 - Rings, fractions, and which way a hint points.
 
 The tests are examples, generated inputs, and a model that runs whole sessions with fast clicks, bounce, jitter, each takeover, wide notches, drags and switches of fine mode. A second model works out tapers by points in exact fractions.
