@@ -1,0 +1,103 @@
+// A noisy pickup pot that was left close to its value, and is then turned through it.
+
+import knobs { Bank, Encoder, Hint, Knob, Panel, Parameter, Pot }
+import ./helpers { cutoff }
+
+const ten_bit = Pot { max_position: 1023, jitter: 4 }
+const plain = Parameter { name: "p", high: 1023 }
+
+// The pot "k" and the encoder "e" share a parameter in each of the banks "first" and "second".
+fn two_banks(second: Parameter, first: Parameter = plain, pot: Pot = ten_bit) -> Panel {
+  Panel(
+    [Parameter { ..first, name: "first" }, Parameter { ..second, name: "second" }],
+    [Knob { name: "k", kind: :pot(pot) }, Knob { name: "e", kind: :encoder(Encoder {}) }],
+    ["first", "second"].map(name => Bank { name, assignments: [("k", name), ("e", name)] }),
+  )
+}
+
+// Returns the value and the hint after the last reading.
+fn read_all(edit panel: Panel, positions: [Int]) -> (Int, Hint) {
+  for position in positions { panel.move_pot("k", position) }
+  shown = panel.show("k") else panic("the pot has a parameter in both banks")
+  (shown.value, shown.hint)
+}
+
+// Reads both positions, and every one on the way.
+fn turn(edit panel: Panel, from: Int, to: Int) -> (Int, Hint) {
+  read_all(edit panel, List.filled_by((to - from).abs() + 1, n => from + n * (to - from).sign()))
+}
+
+fn switched_after(
+  positions: [Int],
+  second: Parameter = Parameter { ..plain, initial: 502 },
+) -> Panel {
+  var panel = two_banks(second)
+  _ = read_all(edit panel, positions)
+  panel.select_bank("second")
+  panel
+}
+
+test "a slow turn picks up a value that the pot was left just beyond" {
+  var panel = switched_after([500, 504])
+  expect read_all(edit panel, [500, 496]) == (502, :turn_clockwise)
+  expect turn(edit panel, 497, 501) == (502, :turn_clockwise)
+  expect turn(edit panel, 502, 507) == (507, :in_step)
+  expect turn(edit panel, 508, 1023) == (1023, :in_step)
+}
+
+test "a slow turn down picks up a preset" {
+  var panel = two_banks(plain)
+  _ = read_all(edit panel, [500, 496])
+  panel.set("first", 498)
+  expect read_all(edit panel, [500, 504]) == (498, :turn_counterclockwise)
+  expect turn(edit panel, 503, 499) == (498, :turn_counterclockwise)
+  expect turn(edit panel, 498, 493) == (493, :in_step)
+  expect turn(edit panel, 492, 0) == (0, :in_step)
+}
+
+test "a slow turn picks up a value that an encoder has moved" {
+  var panel = two_banks(plain, first: Parameter { ..plain, initial: 600 })
+  _ = turn(edit panel, 600, 500)
+  panel.move_pot("k", 504)
+  expect panel.turn("e", 1, 0s)?.to == 501
+  expect read_all(edit panel, [500, 496]) == (501, :turn_clockwise)
+  expect turn(edit panel, 497, 506) == (506, :in_step)
+  expect turn(edit panel, 507, 1023) == (1023, :in_step)
+}
+
+test "a slow turn picks up a value without backing off first" {
+  short = Parameter { ..plain, high: 100 }
+  pot = Pot { max_position: 100, jitter: 2 }
+  var panel = two_banks(Parameter { ..short, initial: 51 }, short, pot)
+  _ = read_all(edit panel, [60, 50, 52])
+  panel.select_bank("second")
+  expect read_all(edit panel, [50]) == (51, :turn_clockwise)
+  expect turn(edit panel, 51, 54) == (54, :in_step)
+  expect turn(edit panel, 55, 100) == (100, :in_step)
+}
+
+test "a crossing that could be noise counts once the pot goes on" {
+  var panel = switched_after([500, 504])
+  expect read_all(edit panel, [501]) == (502, :turn_clockwise)
+  expect panel.move_pot("k", 505) is none
+  expect turn(edit panel, 506, 507) == (507, :in_step)
+  expect turn(edit panel, 508, 1023) == (1023, :in_step)
+}
+
+test "a pot that never reads short of the value in this bank doesn't pick it up" {
+  var panel = switched_after([500, 504])
+  _ = read_all(edit panel, [505, 503, 507, 504])
+  expect turn(edit panel, 505, 1023) == (502, :turn_counterclockwise)
+}
+
+test "a slow turn picks up a tapered value" {
+  var panel = switched_after([500, 504], Parameter { ..cutoff, initial: 593 })
+  expect read_all(edit panel, [500, 496]) == (593, :turn_clockwise)
+  expect turn(edit panel, 497, 1023) == (20_000, :in_step)
+}
+
+test "a slow turn picks up a value that's within the jitter of an end" {
+  var panel = switched_after([1018, 1022], Parameter { ..plain, initial: 1020 })
+  expect read_all(edit panel, [1018]) == (1020, :turn_clockwise)
+  expect turn(edit panel, 1019, 1023) == (1023, :in_step)
+}
