@@ -1,6 +1,6 @@
 // Laws about several calls. Each is a function that makes the calls, and is only here to be proved.
 
-import ./knobs { Panel, Position }
+import ./knobs { Hint, Panel, Position }
 import ./src/dial { Dial, DialState }
 import ./src/drag { Angle }
 import ./src/pot { Pot, pointing_keeps_order, points_at }
@@ -160,6 +160,54 @@ fn ignores(edit panel: Panel, knob: Str, low: Int, high: Int, position: Int) -> 
   claim if succeeds { result and was_left_among(panel, knob, low, high) }
 
   panel.move_pot(knob, position) is none
+}
+
+// Going this way, the pot has such a position, and has passed the value when it gets there.
+fn is_past(pot: Pot, setting: Setting, position: Int, is_clockwise: Bool) -> Bool {
+  if not 0 <= position <= pot.max_position { return false }
+  aim = points_at(pot, position, setting)
+  if is_clockwise { aim > setting.level } else { aim < setting.level }
+}
+
+// A pickup pot reads short of its value, and its hint points toward it. Whatever it read before or
+// reads next, it picks the value up by the time that it's more than its jitter past it. Until then,
+// or until it runs out of travel, the hint never points back.
+pub fn a_pot_picks_up_what_it_turns_through(
+  take panel: Panel,
+  knob: Str,
+  pot: Pot,
+  setting: Setting,
+  is_clockwise: Bool,
+  start: Position,
+  readings: [Position],
+) -> Bool {
+  proved require panel.pot(knob)?.pot == pot and pot.takeover is :pickup
+  proved require panel.setting_of(knob) is some(current) and identical(current, setting)
+  claim if succeeds { result }
+
+  onward: Hint = if is_clockwise { :turn_clockwise } else { :turn_counterclockwise }
+  end = if is_clockwise { pot.max_position } else { 0 }
+  noise: Int = if is_clockwise { pot.jitter } else { -pot.jitter }
+
+  panel.move_pot(knob, start)
+  is_short = is_past(pot, setting, start, not is_clockwise)
+  if not is_short or panel.show(knob)?.hint != onward { return true }
+
+  for position in readings {
+    change = panel.move_pot(knob, position)
+    hint = panel.show(knob)?.hint
+    if change is not none { return hint == :in_step }
+    if is_past(pot, setting, position - noise, is_clockwise) { return false }
+
+    // A value that's too close to the end for that is picked up there, unless the turn was tiny.
+    if position == end {
+      return not is_past(pot, setting, end, is_clockwise) or (end - start).abs() <= 2 * pot.jitter
+    }
+
+    if hint != onward and hint != :in_step { return false }
+  }
+
+  true
 }
 
 // On any taper and with any notches, a later position never gives a lower value, and the two ends

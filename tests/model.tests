@@ -54,6 +54,10 @@ table Reach | fastest: knobs.Steps | brisk: Int {
 // A fader has one position for each value, and the notch's width besides.
 fn Setup.max_position(self) -> Int { 9 + @notch_width }
 
+fn Setup.end(self, direction: Int) -> Int {
+  if direction > 0 { @max_position() } else { 0 }
+}
+
 fn Setup.takeover_of(self, fader: Fader) -> Takeover {
   if fader == :left { @takeover } else { :pickup }
 }
@@ -168,16 +172,21 @@ fn stroke(edit panel: Panel, knob: Str, is_clockwise: Bool, at: Duration) {
 // What a fader was last seen doing. It's at rest once its value isn't the one that it left.
 type Move { direction: Int, left_value: Int }
 
+// A pickup fader read short of its value, and its hint then pointed toward it.
+type Request { direction: Int, value: Int, reading: Int, seen_at: Int }
+
 type Slider {
   reading: Int = 0,
   seen_at: Int? = none,
   last_move: Move? = none,
   // Where it was left, if it hasn't been seen to move since.
   left_at: Int? = none,
+  requests: List<Request> = [],
 }
 
 fn Slider.rest(edit self) {
   @last_move = none
+  @requests.clear()
   if @seen_at is not none { @left_at = @reading }
 }
 
@@ -194,7 +203,7 @@ type Model {
   page: Page = :first,
   is_fine: Bool = false,
   values: [Int; 3] = [0; 3],
-  sliders: [Slider; 2] = [Slider {}; 2],
+  sliders: List<Slider> = [Slider {}, Slider {}],
   now: Int = 0,
   last_clicks: Map<Text, Click> = Map(),
   angles: [Int; 2] = [0; 2],
@@ -250,6 +259,53 @@ fn Model.nudged(self, fader: Fader, by: Int) -> Int {
 }
 
 fn Model.read(edit self, fader: Fader, to: Int) {
+  name = @target(fader.name) else return @follow(fader, to)
+  met = @sliders[Int(fader)].requests.first_where(request => @meets(request, name, to))
+  if met?.direction is some(direction) {
+    left_value = @travel(name)[to]
+    @values[Int(name)] = left_value
+    @sliders[Int(fader)] = Slider {
+      reading: to,
+      seen_at: to,
+      last_move: Move { direction, left_value },
+    }
+
+    return
+  }
+
+  @follow(fader, to)
+  @update_requests(fader, name, to)
+}
+
+// The fader is more than its jitter beyond the last position that hasn't passed the value. Or it
+// has passed it and come to an end, which was more than its jitter away when it was asked.
+fn Model.meets(self, request: Request, name: Name, to: Int) -> Bool {
+  travel = @travel(name)
+  behind = if request.direction > 0 { travel[..=to] } else { travel[to..] }
+  beyond = behind.count(value => (value - request.value).sign() == request.direction)
+  turned = min((to - request.reading).abs(), (to - request.seen_at).abs())
+  request.value == @values[Int(name)]
+    and (beyond > @setup.jitter
+      or beyond > 0 and to == @setup.end(request.direction) and turned > @setup.jitter)
+}
+
+// A request stands until the value changes, or the fader can go no further.
+fn Model.update_requests(edit self, fader: Fader, name: Name, reading: Int) {
+  value = @values[Int(name)]
+  direction = (value - @travel(name)[reading]).sign()
+  is_asked =
+    (direction, @hint(fader)) is (1, some(:turn_clockwise)) | (-1, some(:turn_counterclockwise))
+  setup = @setup
+  edit slider = @sliders[Int(fader)]
+  slider.requests.retain(
+    request => request.value == value and reading != setup.end(request.direction)
+  )
+  if is_asked and setup.takeover_of(fader) == :pickup and slider.seen_at is some(seen_at) {
+    slider.requests.push(Request { direction, value, reading, seen_at })
+  }
+}
+
+fn Model.follow(edit self, fader: Fader, to: Int) {
   value = @target(fader.name).map(name => @values[Int(name)])
   is_in_step = @hint(fader) == :in_step
   edit slider = @sliders[Int(fader)]
@@ -425,4 +481,28 @@ test "a session on a shared panel agrees with the model" (steps: List<Step>) {
 
 test "so does one with jitter, any takeover and wide notches" (setup: Setup, steps: List<Step>) {
   compare(setup, steps)
+}
+
+// Whole sessions seldom leave a noisy fader this close to its value.
+test "so does a fader that's left anywhere beside a new value, and is then turned slowly" (
+  setup: Setup,
+  before: List<Nudge>,
+  is_preset: Bool,
+  after: List<Nudge>,
+  is_clockwise: Bool,
+) {
+  wander = before.map(by => Step.nudge(:left, by))
+  turn = after.map(by => Step.nudge(:left, by))
+    + List.filled(setup.max_position(), Step.nudge(:left, sign(is_clockwise)))
+  for start in 0..=9 {
+    for value in 0..=9 {
+      handover: List<Step> = if is_preset {
+        [:preset(:gain, value)]
+      } else {
+        [:preset(:pan, value), :select(:second)]
+      }
+
+      compare(setup, [Step.slide(:left, start)] + wander + handover + turn)
+    }
+  }
 }
