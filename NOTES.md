@@ -2,6 +2,7 @@
 
 ## Open questions
 - In fine mode, a tenth of a click of 1 to 4 steps rounds to no step at all. That would break rule 3 for a slow click, and then rule 12 for a brisk one, so such a click is one step. If several slow clicks should make up one step instead, rule 3 and SPEC.md have to change.
+- Rule 13's deadline never comes for a value that's within `jitter` of an end. I let the end stand in for it, if the end is more than `jitter` from both a reading that was short of the value and the marker when the hint first asked. Noise alone can't do that, but it can finish such a turn after the hand has let go. The other choice is that a slow turn to the end can leave that value behind.
 
 ## Rules that must always hold
 Each of these holds on every taper, with fine mode on or off.
@@ -17,6 +18,7 @@ Each of these holds on every taper, with fine mode on or off.
 10. Switching fine mode on or off never changes a value, or makes one jump at the next move.
 11. A click never goes further in fine mode than it would have without it.
 12. A faster click is never smaller than a slower one. That's its size, before a notch stops or holds it.
+13. A pickup pot that I turn through its value, as its hint asks, picks the value up, however slowly I turn. Once it reads short of the value with its hint pointing toward it, that's due by its first reading more than `jitter` beyond the last position that hasn't passed the value, unless the bank or the value changes first.
 
 ## Other rules
 - A slow click doesn't stick at a notch. A notch stops and holds only fast clicks.
@@ -30,6 +32,7 @@ Each of these holds on every taper, with fine mode on or off.
 - A click whose time is earlier than the last one's is slow.
 - Clicks that arrive together share the time since the last. `turn` takes up to a million at once.
 - A repeated position changes nothing, even in jump mode. Jitter doesn't move a pot's marker or hint either, unless it reads an end, or shows that the marker lags behind where the pot was left.
+- While a pickup under rule 13 is still to come, the hint doesn't point back, even if `knob_fraction` has just passed the value. It does once the pot reads the end.
 - A pot runs from `low` to `high` even for a parameter that wraps, and its hint never points across that seam.
 - What a dial is turned past a bounded end is forgotten, so turning back has an effect at once.
 - Angles are rounded to a thousandth of a degree.
@@ -59,11 +62,12 @@ It covers the whole panel, starts off, and stays as it is through a new bank or 
 - Switching in the middle of a drag or a turn keeps a dial's place within a step, a wheel's part of a click, the speed, and a notch's hold.
 
 ### Known limits
-- Readings can't tell jitter from a hand, so rule 8 covers only a pot that's at rest. Noise can move a value in four cases:
+- Readings can't tell jitter from a hand, so rule 8 covers only a pot that's at rest. Noise can move a value in five cases:
   - After a turn, readings that go on the same way count, so noise can add up to `jitter` positions, which moves a gliding value up to twice as far. Otherwise a steady turn would lose its resolution.
   - After its first reading, a pot that's within `jitter` of an end takes a value that lies between them to that end. Otherwise it couldn't get there, or into step, without backing off first. A pot at rest does have to back off.
   - If a pot that's already at rest is nudged by less than `jitter`, that isn't seen until noise adds to it. That may be after another preset, which a jump pot then undoes. Measuring afresh from each preset would hide a slow turn while a value is automated.
   - If a pot that's in step is nudged by less than `jitter`, noise can add to that even after a new bank, and take the value along by up to twice `jitter` positions. Otherwise noise alone could put the pot out of step.
+  - If a pickup pot is turned through its value and let go within `jitter` of it, noise can finish the pickup. Otherwise rule 13 wouldn't hold.
 - Encoders with a detent at every signal change aren't decoded, since one bounce there looks just like a click. Declared as `:half_cycle`, one gives a step for every two detents, or its clicks can be decoded elsewhere and passed to `turn`.
 - A tapered place is rounded up by at most a ten-billionth of a step, or a few times that for each reading of a glide. So a place that's as little as that short of a tie goes up too.
 - A logarithmic taper keeps a table of up to 16 KB.

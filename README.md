@@ -99,6 +99,8 @@ An input returns a `Change { parameter, from, to }`, or none if no value changed
 
 **Jitter.** A pot has a marker, which follows its readings but ignores one that's within `jitter` of it, unless that continues its last turn. Hints, and whether it has reached or crossed a value, go by the marker. After a new bank, or once a reading finds that something else has changed its value, it's at rest and ignores them all, even at an end. If it's out of step, it also ignores jitter about the reading that it was left at.
 
+That can delay a pickup, but not lose it. Say that a pickup pot reads short of the value, and its hint points toward it. Unless the bank or the value changes, it picks the value up by the time that it reads more than `jitter` past it, and the hint doesn't point back before then. For a value that's within `jitter` of an end, the pot may have to back off and be turned to the end again.
+
 Pass in each pot's position at start-up if you can, since its first reading only says where it is. A half-cycle encoder rests in two ways, so `feed` it its pins at start-up, or give them as `at_rest`. Otherwise its first click can be lost, or go the wrong way. Poll an encoder fast enough to see every change, since a click in which both signals change at once is dropped.
 
 ## Fine mode
@@ -145,6 +147,7 @@ Each of these holds on every taper, with fine mode on or off.
 **Pots.** Where a pot points goes by its marker, which is within `jitter` of its last reading.
 - A pot's first reading changes nothing.
 - In pickup mode, a pot changes nothing until it reaches or crosses the value. The value then goes to where the pot points, if that reading is more than `jitter` from both the marker and the last reading.
+- A pickup pot that reads short of the value, with its hint pointing toward it, picks it up and is in step by its first reading that's more than `jitter` beyond the last position that hasn't passed the value. That's whatever came before, and for any run of its readings after. It also picks it up at an end beyond the value, if that's more than twice `jitter` from the reading that was short. Until it picks up or reads that end, the hint never points back.
 - Outside jump mode, a value never moves against the pot.
 - A later position never points at a lower value, and the two ends point at exactly the low and the high value, with any notches.
 - A pot's hint is `:in_step` exactly when it points at the value.
@@ -176,6 +179,7 @@ Noise can still move a value in other cases, which NOTES.md lists.
 - How far a dial moves its value, and that it comes back after several moves or in the middle of a drag.
 - The speed of a glide, and that a jump pot leaps.
 - Which small moves count as a turn while a pot isn't at rest.
+- That a pickup which noise could explain comes no sooner than it has to, and which shorter turns pick a value up at an end.
 - That a preset, like a new bank, keeps noise from finishing a pot's last turn.
 - The acceleration curve, how far a fast click goes on a taper, several clicks at once, stopping at a notch, `notch_hold`, and the default widths and speeds.
 - That a fine click is a tenth of the size, how fine clicks compare on a wheel or a parameter that wraps, and that a pot ignores fine mode.

@@ -169,8 +169,8 @@ pub fn Panel.show(self, knob: Str, lights: Size = 0) -> Indicator? fails Problem
 
   control = @controls.get(knob) else fail :unknown_knob(knob)
   current = try @board.setting_of(knob)
-  aim = if control is :pot(state) { state.aim(current) } else { some(current.level) }
-  indicator_for(current, aim, lights)
+  :pot(state) = control else return indicator_for(current, current.level, none, lights)
+  indicator_for(current, state.aim(current), state.approach_to(current), lights)
 }
 
 // Takes a pot's absolute position. The first reading only says where the pot is.
@@ -191,13 +191,26 @@ pub fn Panel.move_pot(edit self, knob: Str, position: Int) -> ignorable Change? 
       and old @controls.get(knob) is some(:pot(was))
       and (old @board).setting_of(knob) is some(current) {
     if not rules.reaches(was, position, current) {
-      if was.pot.takeover is :pickup { result is none }
+      if was.pot.takeover is :pickup and not rules.turns_through(was, position, current) {
+        result is none
+      }
     } else if was.position is some(from)
         and (position - from).abs() > was.pot.jitter
         and not rules.is_as_left(was, position, current)
         and not rules.is_gliding_by_place(was, current) {
       @board.setting_of(knob)?.level == points_at(was.pot, position, current)
     }
+  }
+
+  // An approach only begins when both the marker and a reading are short of the value, and it ends
+  // if that changes. So a pot that turns through the value has really crossed it.
+  claim if succeeds and @pot(knob) is some(now) and now.approach is some(approach) {
+    @board.setting_of(knob) is some(current)
+      and approach.level == current.level
+      and ((old self).pot(knob)?.approach_to(current)?.is_clockwise == approach.is_clockwise
+        or now.position is some(marker)
+          and rules.is_short(now.pot, marker, current, approach.is_clockwise)
+          and rules.is_short(now.pot, position, current, approach.is_clockwise))
   }
 
   // A turn never leaves behind a value that it has reached or crossed, even in such a glide.
@@ -214,11 +227,14 @@ pub fn Panel.move_pot(edit self, knob: Str, position: Int) -> ignorable Change? 
   }
 
   // A first reading changes nothing, and nor does a reading of a pot at rest that could be jitter.
+  // One that turns through the value can't be, since it's too far from an earlier one.
   claim if succeeds and old @controls.get(knob) is some(:pot(was)) {
     if was.position is not some(from) {
       result is none
     } else if (position - from).abs() <= was.pot.jitter
-        and rules.is_at_rest(was, (old @board).setting_of(knob)?.level) {
+        and rules.is_at_rest(was, (old @board).setting_of(knob)?.level)
+        and not ((old @board).setting_of(knob) is some(current)
+          and rules.turns_through(was, position, current)) {
       result is none
         and @controls.get(knob) is some(:pot(now))
         and now.heading is none

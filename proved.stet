@@ -1,9 +1,9 @@
 // Laws about several calls. Each is a function that makes the calls, and is only here to be proved.
 
-import ./knobs { Hint, Panel, Position }
+import ./knobs { Change, Hint, Panel, Position }
 import ./src/dial { Dial, DialState }
 import ./src/drag { Angle }
-import ./src/pot { Pot, pointing_keeps_order, points_at }
+import ./src/pot { Pot, end_of, pointing_keeps_order, points_at }
 import ./src/quadrature { Decoder, Detents, signals_at }
 import ./src/setting { Setting }
 import ./src/spin { Clicks, fine_goes_no_further, slower_goes_no_further }
@@ -43,6 +43,13 @@ spec fn rests_among(panel: Panel, knob: Str, low: Int, high: Int) -> Bool {
     and low <= position <= high <= low + state.pot.jitter
 }
 
+// The pot is at rest, and hasn't read short of its value from outside these positions.
+spec fn is_still(panel: Panel, knob: Str, low: Int, high: Int) -> Bool {
+  state = panel.pot(knob) else return false
+  approach = state.approach else return state.heading is none
+  if approach.is_clockwise { low <= approach.from } else { approach.from <= high }
+}
+
 // After a new bank, a pot that nobody touches leaves every value alone, wherever it is.
 pub fn pot_rests_after_a_new_bank(
   take panel: Panel,
@@ -60,11 +67,11 @@ pub fn pot_rests_after_a_new_bank(
 }
 
 fn stays_at_rest(edit panel: Panel, knob: Str, low: Int, high: Int, events: [Event]) -> Bool {
-  proved require rests_among(panel, knob, low, high) and panel.pot(knob)?.heading is none
+  proved require rests_among(panel, knob, low, high) and is_still(panel, knob, low, high)
   claim if succeeds { result }
 
   for event in events {
-    invariant rests_among(panel, knob, low, high) and panel.pot(knob)?.heading is none
+    invariant rests_among(panel, knob, low, high) and is_still(panel, knob, low, high)
 
     match event {
       :reading(position) => if low <= position <= high {
@@ -106,7 +113,7 @@ pub fn pot_rests_after_a_preset(
 // The pot is at rest, and either its marker or the place where it was left is among its readings.
 spec fn was_left_among(panel: Panel, knob: Str, low: Int, high: Int) -> Bool {
   panel.pot(knob) is some(state)
-    and state.heading is none
+    and is_still(panel, knob, low, high)
     and high <= low + state.pot.jitter
     and state.reading is some(reading)
     and low <= reading <= high
@@ -162,52 +169,129 @@ fn ignores(edit panel: Panel, knob: Str, low: Int, high: Int, position: Int) -> 
   panel.move_pot(knob, position) is none
 }
 
+// A turn of a pickup pot toward its value, from a first reading.
+pub data Turn { knob: Text, pot: Pot, setting: Setting, is_clockwise: Bool, start: Position }
+
+spec fn Turn.is_on(self, panel: Panel) -> Bool {
+  panel.pot(@knob)?.pot == @pot
+    and @pot.takeover is :pickup
+    and panel.setting_of(@knob) is some(current)
+    and identical(current, @setting)
+}
+
+fn Turn.hint(self) -> Hint {
+  if @is_clockwise { :turn_clockwise } else { :turn_counterclockwise }
+}
+
 // Going this way, the pot has such a position, and has passed the value when it gets there.
-fn is_past(pot: Pot, setting: Setting, position: Int, is_clockwise: Bool) -> Bool {
-  if not 0 <= position <= pot.max_position { return false }
-  aim = points_at(pot, position, setting)
-  if is_clockwise { aim > setting.level } else { aim < setting.level }
+fn Turn.is_past(self, position: Int, is_clockwise: Bool) -> Bool {
+  if not 0 <= position <= @pot.max_position { return false }
+  aim = points_at(@pot, position, @setting)
+  if is_clockwise { aim > @setting.level } else { aim < @setting.level }
+}
+
+fn Turn.starts_short(self) -> Bool { @is_past(@start, not @is_clockwise) }
+
+// The position is more than the jitter beyond the last one that hasn't passed the value.
+fn Turn.is_well_past(self, position: Position) -> Bool {
+  @is_past(
+    if @is_clockwise { position - @pot.jitter } else { position + @pot.jitter },
+    @is_clockwise,
+  )
+}
+
+// A value that's too close to the end for that is due there, unless the whole turn is tiny.
+fn Turn.is_due(self, position: Position) -> Bool {
+  @is_well_past(position)
+    or position == end_of(@pot, @is_clockwise)
+      and @is_past(position, @is_clockwise)
+      and (position - @start).abs() > 2 * @pot.jitter
 }
 
 // A pickup pot reads short of its value, and its hint points toward it. Whatever it read before or
-// reads next, it picks the value up by the time that it's more than its jitter past it. Until then,
-// or until it runs out of travel, the hint never points back.
+// reads next, it picks the value up by the time that's due. Until then, or until it runs out of
+// travel, the hint never points back.
 pub fn a_pot_picks_up_what_it_turns_through(
   take panel: Panel,
-  knob: Str,
-  pot: Pot,
-  setting: Setting,
-  is_clockwise: Bool,
-  start: Position,
+  turn: Turn,
   readings: [Position],
 ) -> Bool {
-  proved require panel.pot(knob)?.pot == pot and pot.takeover is :pickup
-  proved require panel.setting_of(knob) is some(current) and identical(current, setting)
+  proved require turn.is_on(panel) and turn.starts_short()
   claim if succeeds { result }
 
-  onward: Hint = if is_clockwise { :turn_clockwise } else { :turn_counterclockwise }
-  end = if is_clockwise { pot.max_position } else { 0 }
-  noise: Int = if is_clockwise { pot.jitter } else { -pot.jitter }
-
-  panel.move_pot(knob, start)
-  is_short = is_past(pot, setting, start, not is_clockwise)
-  if not is_short or panel.show(knob)?.hint != onward { return true }
-
+  if not is_asked_for(edit panel, turn) { return true }
   for position in readings {
-    change = panel.move_pot(knob, position)
-    hint = panel.show(knob)?.hint
+    invariant is_bound_to_pick_up(panel, turn)
+
+    change = keep_turning(edit panel, turn, position)
+    hint = panel.show(turn.knob)?.hint
     if change is not none { return hint == :in_step }
-    if is_past(pot, setting, position - noise, is_clockwise) { return false }
-
-    // A value that's too close to the end for that is picked up there, unless the turn was tiny.
-    if position == end {
-      return not is_past(pot, setting, end, is_clockwise) or (end - start).abs() <= 2 * pot.jitter
-    }
-
-    if hint != onward and hint != :in_step { return false }
+    if turn.is_due(position) { return false }
+    if position == end_of(turn.pot, turn.is_clockwise) { return true }
+    if hint != turn.hint() and hint != :in_step { return false }
   }
 
   true
+}
+
+// Either the pot remembers the turn that it was asked for, or its marker can't get past the value
+// without picking it up.
+spec fn is_bound_to_pick_up(panel: Panel, turn: Turn) -> Bool {
+  if not turn.is_on(panel) or not turn.starts_short() { return false }
+  state = panel.pot(turn.knob) else return false
+  marker = state.position else return false
+  if state.approach is some(approach) {
+    return approach.is_clockwise == turn.is_clockwise
+      and approach.level == turn.setting.level
+      and turn.progress(turn.start, approach.from) <= 0
+      and not turn.is_well_past(marker)
+  }
+
+  if turn.is_past(marker, turn.is_clockwise) { return false }
+  if state.heading is some(heading) and heading.level != turn.setting.level { return false }
+  if turn.progress(marker, end_of(turn.pot, turn.is_clockwise)) > turn.pot.jitter {
+    return turn.progress(marker, state.rested_at else marker) <= 0
+  }
+
+  state.heading?.is_clockwise == turn.is_clockwise
+    or turn.progress(turn.start, marker) <= turn.pot.jitter
+}
+
+spec fn Turn.progress(self, from: Int, to: Int) -> Int {
+  if @is_clockwise { to - from } else { from - to }
+}
+
+fn is_asked_for(edit panel: Panel, turn: Turn) -> Bool {
+  proved require turn.is_on(panel) and turn.starts_short()
+  claim if succeeds and result { is_bound_to_pick_up(panel, turn) }
+
+  proof all_pointing_keeps_order(turn.pot, turn.setting)
+  change = panel.move_pot(turn.knob, turn.start)
+  prove if change is not none { panel.is_in_step(turn.knob) }
+  panel.show(turn.knob)?.hint == turn.hint()
+}
+
+fn keep_turning(edit panel: Panel, turn: Turn, position: Position) -> Change? {
+  proved require is_bound_to_pick_up(panel, turn)
+  claim if succeeds and result is not none { panel.is_in_step(turn.knob) }
+
+  claim if succeeds and result is none { not turn.is_due(position) }
+  claim if succeeds and result is none and position != end_of(turn.pot, turn.is_clockwise) {
+    is_bound_to_pick_up(panel, turn)
+  }
+
+  proof all_pointing_keeps_order(turn.pot, turn.setting)
+  panel.move_pot(turn.knob, position)
+}
+
+proof fn all_pointing_keeps_order(pot: Pot, setting: Setting) {
+  claim every a: Position {
+    every b: Position {
+      if a <= b <= pot.max_position { points_at(pot, a, setting) <= points_at(pot, b, setting) }
+    }
+  } by {
+    pointing_keeps_order(pot, a, b, setting)
+  }
 }
 
 // On any taper and with any notches, a later position never gives a lower value, and the two ends

@@ -46,7 +46,7 @@ pub spec fn Control.kind(self) -> Kind {
 // It has had no input, so its next reading or angle is a first one, and its next click is slow.
 pub spec fn Control.is_untouched(self) -> Bool {
   match self {
-    :pot(state) => state.position is none and state.heading is none
+    :pot(state) => state.position is none and state.heading is none and state.approach is none
     :encoder(state) => state.spin.last is none
       and state.decoder.phase == state.decoder.rest
       and state.decoder.travel == 0

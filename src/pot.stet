@@ -36,6 +36,19 @@ pub data Heading {
   place: Place? = none,
 }
 
+// A pickup pot at rest has read short of this level, and its hint has asked for a turn this way.
+// The marker may yet catch up past the level, so the turn is judged from here as well.
+pub data Approach {
+  is_clockwise: Bool,
+  level: Level,
+  // The furthest back that it has read since.
+  from: Position,
+}
+
+pub fn end_of(pot: Pot, is_clockwise: Bool) -> Position {
+  if is_clockwise { pot.max_position } else { 0 }
+}
+
 fn Pot.is_end(self, position: Position) -> Bool { position == 0 or position == @max_position }
 
 fn Pot.is_jitter(self, from: Position, to: Position) -> Bool { (to - from).abs() <= @jitter }
@@ -51,9 +64,17 @@ pub type PotState {
   pub readonly reading: Position? = none,
   // The last reading before the pot was put at rest, or none if the marker has moved since.
   pub readonly rested_at: Position? = none,
-} where max(position else 0, max(reading else 0, rested_at else 0)) <= pot.max_position
-  claim @heading is none or @rested_at is none
+  pub readonly approach: Approach? = none,
+}
+  where max(position else 0, max(reading else 0, rested_at else 0)) <= pot.max_position
+    and (approach?.from else 0) <= pot.max_position
+  claim @heading is none or @rested_at is none and @approach is none
   claim @is_near(@reading) and @is_near(@rested_at)
+
+  // An approach never asks for a turn that the pot can't make.
+  claim if @approach is some(approach) {
+    @pot.takeover is :pickup and @position != end_of(@pot, approach.is_clockwise)
+  }
 
 // If the position is known, it's within the jitter of the marker.
 spec fn PotState.is_near(self, position: Position?) -> Bool {
@@ -67,6 +88,7 @@ pub fn PotState.new(pot: Pot) -> PotState { PotState { pot } }
 pub fn PotState.stop(edit self) {
   @heading = none
   @rested_at = @reading
+  @approach = none
 }
 
 fn PotState.mark(edit self, position: Position) {
@@ -75,6 +97,7 @@ fn PotState.mark(edit self, position: Position) {
   @position = position
   @reading = position
   @rested_at = none
+  @approach = none
 }
 
 // Takes a reading, and returns the level that it asks for. A pot that has no parameter is still
@@ -86,6 +109,7 @@ pub fn PotState.move(edit self, to: Position, setting: read Setting?) -> Level? 
   }
 
   if @heading is some(heading) and heading.level != setting?.level { @stop() }
+  if @approach?.level != setting?.level { @approach = none }
 
   from = @position else {
     @mark(to)
@@ -93,19 +117,29 @@ pub fn PotState.move(edit self, to: Position, setting: read Setting?) -> Level? 
     return none
   }
 
+  if setting is some(current) and @completes_approach(from, to, current) {
+    @mark(to)
+    level = points_at(@pot, to, current)
+    @heading = Heading { is_clockwise: to > from, level }
+    return level
+  }
+
   if from == to or @pot.is_jitter(from, to) and not @is_on_its_way(from, to, setting) {
     @ignore(to)
+    if @approach is none and setting is some(current) { @begin_approach(current) }
     return none
   }
 
   // The rest of this move was made before the pot came to rest, so only the marker catches up. A
-  // pot that's in step keeps its hold on the value.
+  // pot that's in step keeps its hold on the value, and one that's approaching it goes on.
   if @rested_at is some(rest)
       and @pot.is_jitter(rest, to)
       and @reading is some(last)
       and @pot.is_jitter(last, to)
       and not (setting is some(current) and @aim(current) == current.level) {
+    approach = @approach
     @mark(rest)
+    @approach = approach
     @ignore(to)
     return none
   }
@@ -137,7 +171,49 @@ pub fn PotState.move(edit self, to: Position, setting: read Setting?) -> Level? 
 fn PotState.ignore(edit self, to: Position) {
   require to <= @pot.max_position and @position is some(marker) and @pot.is_jitter(marker, to)
 
-  if @pot.is_end(to) and @position != to { @mark(to) } else { @reading = to }
+  if @pot.is_end(to) and @position != to { return @mark(to) }
+
+  @reading = to
+  if edit @approach is some(approach) {
+    approach.from = if approach.is_clockwise {
+      min(approach.from, to)
+    } else {
+      max(approach.from, to)
+    }
+  }
+}
+
+// Begins an approach if the marker and the reading are both short of the value, and the marker may
+// yet catch up that way. It can't if every position beyond it is within its jitter.
+fn PotState.begin_approach(edit self, setting: Setting) {
+  (some(marker), some(reading), some(rest)) = (@position, @reading, @rested_at) else return
+  is_clockwise = rest > marker
+  end = end_of(@pot, is_clockwise)
+  if @pot.takeover is not :pickup or rest == marker or @pot.is_jitter(marker, end) { return }
+
+  if is_beyond(setting.level, points_at(@pot, marker, setting), is_clockwise)
+      and is_beyond(setting.level, points_at(@pot, reading, setting), is_clockwise) {
+    @approach = Approach { is_clockwise, level: setting.level, from: reading }
+  }
+}
+
+// Whether a reading is past the value by more than noise could explain, or by all that an end
+// allows.
+fn PotState.completes_approach(self, marker: Position, to: Position, setting: Setting) -> Bool {
+  require to <= @pot.max_position
+
+  approach = @approach else return false
+  is_onward = if approach.is_clockwise {
+    to > marker and to - approach.from > @pot.jitter
+  } else {
+    to < marker and approach.from - to > @pot.jitter
+  }
+
+  if not is_onward { return false }
+  noise = if @pot.is_end(to) { 0 } else { @pot.jitter }
+  at_least = if approach.is_clockwise { to - noise } else { to + noise }
+  proof pointing_keeps_order(@pot, min(at_least, to), max(at_least, to), setting)
+  is_beyond(points_at(@pot, at_least, setting), setting.level, approach.is_clockwise)
 }
 
 // Whether a move that's small enough to be jitter is taken for a turn, so that a steady turn keeps
@@ -155,6 +231,15 @@ fn PotState.is_on_its_way(self, from: Position, to: Position, setting: read Sett
 }
 
 fn is_between(level: Level, a: Level, b: Level) -> Bool { min(a, b) <= level <= max(a, b) }
+
+fn is_beyond(level: Level, other: Level, is_clockwise: Bool) -> Bool {
+  if is_clockwise { level > other } else { level < other }
+}
+
+// The turn that the hint has asked for, unless the value has changed since.
+pub fn PotState.approach_to(self, setting: Setting) -> Approach? {
+  if @approach?.level == setting.level { @approach } else { none }
+}
 
 // The level that the pot points at, or none before its first reading.
 pub fn PotState.aim(self, setting: Setting) -> Level? { points_at(@pot, try @position, setting) }

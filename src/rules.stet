@@ -2,7 +2,7 @@
 
 import ./board { Board, Change }
 import ./control { Control }
-import ./pot { Position, PotState, points_at }
+import ./pot { Position, Pot, PotState, points_at }
 import ./setting { Setting }
 import ./spin { Spin }
 
@@ -38,6 +38,7 @@ pub spec fn is_only_knob(before: Map<Text, Control>, after: Map<Text, Control>, 
 pub spec fn is_settled(before: Control, after: Control) -> Bool {
   match after {
     :pot(now) => now.heading is none
+      and now.approach is none
       and before is :pot(was)
       and now.position == was.position
       and now.reading == was.reading
@@ -60,6 +61,25 @@ pub spec fn reaches(state: PotState, position: Position, setting: Setting) -> Bo
   from = state.aim(setting) else return false
   to = points_at(state.pot, position, setting)
   from <= setting.level <= to or to <= setting.level <= from
+}
+
+// Going this way, the pot hasn't got to the value at this position.
+pub spec fn is_short(pot: Pot, position: Int, setting: Setting, is_clockwise: Bool) -> Bool {
+  if not 0 <= position <= pot.max_position { return false }
+  aim = points_at(pot, position, setting)
+  if is_clockwise { aim < setting.level } else { aim > setting.level }
+}
+
+// The pot read short of this value, and is now past it by more than its jitter. Or it's past it at
+// an end, which is more than its jitter from there.
+pub spec fn turns_through(state: PotState, position: Int, setting: Setting) -> Bool {
+  approach = state.approach_to(setting) else return false
+  pot = state.pot
+  is_clockwise = approach.is_clockwise
+  at_least = if is_clockwise { position - pot.jitter } else { position + pot.jitter }
+  is_end = position == 0 or position == pot.max_position
+  is_short(pot, if is_end { position } else { at_least }, setting, not is_clockwise)
+    and if is_clockwise { at_least > approach.from } else { at_least < approach.from }
 }
 
 // The pot glides a tapered value, and hasn't met it yet.

@@ -173,7 +173,7 @@ fn stroke(edit panel: Panel, knob: Str, is_clockwise: Bool, at: Duration) {
 type Move { direction: Int, left_value: Int }
 
 // A pickup fader read short of its value, and its hint then pointed toward it.
-type Request { direction: Int, value: Int, reading: Int, seen_at: Int }
+type Request { direction: Int, value: Int, seen_at: Int, readings: List<Int> = [] }
 
 type Slider {
   reading: Int = 0,
@@ -181,12 +181,12 @@ type Slider {
   last_move: Move? = none,
   // Where it was left, if it hasn't been seen to move since.
   left_at: Int? = none,
-  requests: List<Request> = [],
+  request: Request? = none,
 }
 
 fn Slider.rest(edit self) {
   @last_move = none
-  @requests.clear()
+  @request = none
   if @seen_at is not none { @left_at = @reading }
 }
 
@@ -260,8 +260,8 @@ fn Model.nudged(self, fader: Fader, by: Int) -> Int {
 
 fn Model.read(edit self, fader: Fader, to: Int) {
   name = @target(fader.name) else return @follow(fader, to)
-  met = @sliders[Int(fader)].requests.first_where(request => @meets(request, name, to))
-  if met?.direction is some(direction) {
+  if @sliders[Int(fader)].request is some(request) and @meets(request, name, to) {
+    direction = request.direction
     left_value = @travel(name)[to]
     @values[Int(name)] = left_value
     @sliders[Int(fader)] = Slider {
@@ -274,35 +274,40 @@ fn Model.read(edit self, fader: Fader, to: Int) {
   }
 
   @follow(fader, to)
-  @update_requests(fader, name, to)
+  @update_request(fader, name, to)
 }
 
 // The fader is more than its jitter beyond the last position that hasn't passed the value. Or it
-// has passed it and come to an end, which was more than its jitter away when it was asked.
+// has passed it and come to an end, which is too far from where it was for that to be jitter.
 fn Model.meets(self, request: Request, name: Name, to: Int) -> Bool {
   travel = @travel(name)
   behind = if request.direction > 0 { travel[..=to] } else { travel[to..] }
   beyond = behind.count(value => (value - request.value).sign() == request.direction)
-  turned = min((to - request.reading).abs(), (to - request.seen_at).abs())
+  is_far = (to - request.seen_at).abs() > @setup.jitter
+    and request.readings.any(reading => (to - reading).abs() > @setup.jitter)
   request.value == @values[Int(name)]
-    and (beyond > @setup.jitter
-      or beyond > 0 and to == @setup.end(request.direction) and turned > @setup.jitter)
+    and (beyond > @setup.jitter or beyond > 0 and to == @setup.end(request.direction) and is_far)
 }
 
 // A request stands until the value changes, or the fader can go no further.
-fn Model.update_requests(edit self, fader: Fader, name: Name, reading: Int) {
+fn Model.update_request(edit self, fader: Fader, name: Name, reading: Int) {
   value = @values[Int(name)]
-  direction = (value - @travel(name)[reading]).sign()
-  is_asked =
-    (direction, @hint(fader)) is (1, some(:turn_clockwise)) | (-1, some(:turn_counterclockwise))
-  setup = @setup
+  travel = @travel(name)
   edit slider = @sliders[Int(fader)]
-  slider.requests.retain(
-    request => request.value == value and reading != setup.end(request.direction)
-  )
-  if is_asked and setup.takeover_of(fader) == :pickup and slider.seen_at is some(seen_at) {
-    slider.requests.push(Request { direction, value, reading, seen_at })
+  if slider.request is some(request)
+      and (request.value != value or reading == @setup.end(request.direction)) {
+    slider.request = none
   }
+
+  direction = (value - travel[reading]).sign()
+  if slider.request is none
+      and @setup.takeover_of(fader) == :pickup
+      and slider.seen_at is some(seen_at)
+      and (value - travel[seen_at]) * direction > 0 {
+    slider.request = Request { direction, value, seen_at }
+  }
+
+  if edit slider.request is some(request) { request.readings.push(reading) }
 }
 
 fn Model.follow(edit self, fader: Fader, to: Int) {
@@ -461,7 +466,12 @@ fn Model.hint(self, fader: Fader) -> Hint? {
   position = @sliders[Int(fader)].seen_at else return :unknown
   (pointed, value) = (@travel(name)[position], @values[Int(name)])
   if pointed == value { return :in_step }
-  if pointed < value { :turn_clockwise } else { :turn_counterclockwise }
+  var direction = value - pointed
+  if @sliders[Int(fader)].request is some(request) and request.value == value {
+    direction = request.direction
+  }
+
+  if direction > 0 { :turn_clockwise } else { :turn_counterclockwise }
 }
 
 fn compare(setup: Setup, steps: [Step]) {

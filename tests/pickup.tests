@@ -101,3 +101,42 @@ test "a slow turn picks up a value that's within the jitter of an end" {
   expect read_all(edit panel, [1018]) == (1020, :turn_clockwise)
   expect turn(edit panel, 1019, 1023) == (1023, :in_step)
 }
+
+test "the hint keeps its way until the value is picked up" {
+  var panel = switched_after([500, 504])
+  for position in 500..=506 {
+    expect read_all(edit panel, [position]) == (502, :turn_clockwise)
+  }
+}
+
+test "a pot that turns back from a crossing picks the value up that way" {
+  var panel = switched_after([500, 504])
+  _ = read_all(edit panel, [501, 505])
+  expect turn(edit panel, 504, 499) == (499, :in_step)
+}
+
+test "noise moves no value when a turn stops just short of it" {
+  var panel = switched_after([500, 504])
+  _ = read_all(edit panel, [500, 496])
+  expect read_all(edit panel, [501, 503, 505, 502, 504]) == (502, :turn_clockwise)
+}
+
+test "noise doesn't finish a crossing after a new bank or a preset" {
+  var panel = switched_after([500, 504])
+  _ = read_all(edit panel, [501, 505])
+  value = each(501, 502, 503)
+  panel.set("second", value)
+  if value == 502 {
+    panel.select_bank("first")
+    panel.select_bank("second")
+  }
+
+  expect panel.show("k")?.hint == :turn_counterclockwise
+  expect read_all(edit panel, [508, 504, 507]) == (value, :turn_counterclockwise)
+}
+
+test "noise that crosses a value and touches an end leaves it, and the hint points back" {
+  var panel = switched_after([1018, 1022], Parameter { ..plain, initial: 1020 })
+  expect read_all(edit panel, [1019]) == (1020, :turn_clockwise)
+  expect read_all(edit panel, [1023]) == (1020, :turn_counterclockwise)
+}
