@@ -88,7 +88,11 @@ A place gives the nearest step, and a tie goes up. With a taper that isn't linea
 | `:dial(Dial {})` | `drag(knob, degrees, at)`, then `release(knob)` | Follows a finger, and covers the range in `sweep` degrees (270, or 360 if it wraps). |
 | `:wheel(Wheel {})` | The same as a dial | Clicks like an encoder, `clicks_per_turn` times (24). |
 
-An input returns a `Change { parameter, from, to }`, or none if no value changed. `at` is a Duration since any fixed start, such as `Clock.monotonic() - started`. Angles go clockwise from any fixed direction, so on a screen you can pass `dy.atan2(dx).to_degrees()`. A move of more than `max_leap` degrees (120) counts as cutting across the center, and turns nothing.
+An input returns a `Change { parameter, from, to }`, or none if no value changed.
+
+**Times.** `at` is when the event happened, as a Duration since any fixed start. Pass the event's own timestamp, and not the time at which you handle it, or slow clicks that have queued up will count as the fastest. If you have no such time and may fall behind, turn acceleration off with `no_acceleration`.
+
+**Angles.** They go clockwise from any fixed direction, so on a screen you can pass `dy.atan2(dx).to_degrees()`. A single move of more than `max_leap` degrees (120) counts as cutting across the center, and turns nothing. Only such a move is caught, so a straight swipe past the center that arrives as smaller moves still turns a dial or a wheel, by up to half a circle. You can lessen that by leaving out points near the center.
 
 **Acceleration.** Encoders and wheels have an `acceleration`. A click is one step if it comes `slow` (100ms) or more after the last, or changes direction. It grows to `fastest_click` steps at `fast` (10ms). Fast clicks stop at a notch, and rest there for `notch_hold` (250ms). With `no_acceleration`, every click is slow.
 
@@ -96,6 +100,10 @@ An input returns a `Change { parameter, from, to }`, or none if no value changed
 - `:pickup`, the default, does nothing until the pot reaches or crosses the value.
 - `:glide` moves the value at once, at half or twice the pot's speed, until they meet.
 - `:jump` sets the value as soon as the pot moves.
+
+A glide can take a value to its end before they meet. With a MIDI pot at 0 and a volume at 80 of 100, obeying the hint gives full volume at position 51. The pot can also reach its own end without the value, so pulling it down may not mute. Pickup is the safer choice for a volume.
+
+Any value that's `set` is a preset, so a late echo of an earlier change makes a pickup pot let go. If your host sends the panel's own changes back, leave those echoes out.
 
 **Jitter.** A pot has a marker, which follows its readings but ignores one that's within `jitter` of it, unless that continues its last turn. Hints, and whether it has reached or crossed a value, go by the marker. After a new bank, or once a reading finds that something else has changed its value, it's at rest and ignores them all, even at an end. If it's out of step, it also ignores jitter about the reading that it was left at.
 
@@ -125,7 +133,7 @@ You can switch at any time, and no value changes. A drag goes on from where it h
 ## The rest of a panel
 | Call | What it does |
 |-|-|
-| `value(parameter)`, `set(parameter, value)` | Read a value, or set it from a preset. |
+| `value(parameter)`, `set(parameter, value)` | Read a value, or set it from a preset. Leave out echoes of the panel's own changes (see Takeover). |
 | `bank()`, `select_bank(name)` | Read or switch the bank. The first starts out selected. |
 | `is_in_fine_mode()`, `set_fine_mode(is_on)` | Read or switch fine mode. |
 | `show(knob, lights: 15)` | Returns an `Indicator`, or none if the knob has no parameter in this bank. It has `parameter`, `value`, `fraction`, `knob_fraction`, `is_on_notch`, a `ring` of Bools and a `hint`: `:in_step`, `:turn_clockwise`, `:turn_counterclockwise` or `:unknown`. |

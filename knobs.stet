@@ -106,7 +106,8 @@ pub fn Panel.value(self, parameter: Str) -> Int fails Problem {
   current.value()
 }
 
-// Sets a value from somewhere other than a knob, such as a preset.
+// Sets a value from somewhere other than a knob, such as a preset. A late echo of the panel's own
+// change counts as one too, and makes a pickup pot let go, so leave echoes out.
 pub fn Panel.set(edit self, parameter: Str, value: Int) fails Problem {
   claim succeeds
     == (old @board.settings.get(parameter) is some(was) and was.parameter.allows(value))
@@ -282,7 +283,7 @@ pub fn Panel.move_pot(edit self, knob: Str, position: Int) -> ignorable Change? 
 }
 
 // Takes an encoder's two signals, whenever either changes or as often as you poll them. `at` is the
-// time since any fixed start.
+// time at which they were read, since any fixed start.
 pub fn Panel.feed(edit self, knob: Str, signals: Signals, at: Duration) -> ignorable Change?
     fails Problem {
   claim if succeeds {
@@ -321,7 +322,7 @@ pub fn Panel.feed(edit self, knob: Str, signals: Signals, at: Duration) -> ignor
 }
 
 // Takes clicks from an encoder that decodes its own signals, such as one on a MIDI controller.
-// Clockwise is positive.
+// Clockwise is positive. `at` is when they happened, and not when they're handled.
 pub fn Panel.turn(edit self, knob: Str, clicks: Int, at: Duration) -> ignorable Change?
     fails Problem {
   claim if succeeds {

@@ -28,6 +28,13 @@ test "clicks that arrive together share the time since the last" {
   expect panel.turn("k", 3, 330ms)?.to == 506 + 3 * 37
 }
 
+test "slow clicks that queue up are only slow if they keep their own times" {
+  (gap, expected) = each((200ms, 204), (0s, 351))
+  var panel = encoder(Parameter { name: "p", high: 1000, initial: 200 })
+  for n in 0..4 { panel.turn("k", 1, gap * n) }
+  expect panel.value("p") == expected
+}
+
 test "a reversal, a clock that goes back and a new bank each make a click slow" {
   var panel = encoder(wide)
   panel.turn("k", 1, 1000ms)

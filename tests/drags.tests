@@ -182,3 +182,16 @@ test "the default max_leap is 120 degrees" {
   expect follow(edit panel, [0.0, -120.001]) == [80, 80]
   expect panel.drag("k", -240.001, 5s) is not none
 }
+
+test "a swipe past a dial's center turns it, but less if the points near the center are left out" {
+  (radius, expected) = each((0, 845), (10, 263))
+  var panel = one_knob(:dial(Dial {}), Parameter { name: "p", high: 1000, initial: 200 })
+  dy = -2
+  for dx in -40..=40 {
+    if dx * dx + dy * dy >= radius * radius {
+      panel.drag("k", F64(dy).atan2(F64(dx)).to_degrees(), 0s)
+    }
+  }
+
+  expect panel.value("p") == expected
+}

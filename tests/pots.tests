@@ -253,3 +253,31 @@ test "a slow turn is seen while something else keeps changing the value" {
 
   expect values == [87, 86, 45]
 }
+
+test "a late echo is a preset, so a pickup pot lets go unless it's left out" {
+  (is_echoed, expected) = each((true, 12), (false, 60))
+  var panel = one_knob(:pot(Pot {}), Parameter { name: "p", high: 127, initial: 10 })
+  var echo: Int? = none
+  for position in 10..=60 {
+    change = panel.move_pot("k", position)
+    if is_echoed and echo is some(value) { panel.set("p", value) }
+    echo = change?.to
+  }
+
+  expect panel.value("p") == expected
+}
+
+test "obeying a glide's hint can take the value to its end before they meet" {
+  var panel = one_knob(:pot(Pot { takeover: :glide }))
+  for position in 0..=127 {
+    panel.move_pot("k", position)
+    expect (panel.value("p") == 100) == (position >= 51)
+    expect panel.show("k")?.hint == if position < 127 { Hint.turn_clockwise } else { Hint.in_step }
+  }
+}
+
+test "a gliding pot can reach its own end without the value" {
+  var panel = one_knob(:pot(Pot { takeover: :glide }))
+  for position in reverse 0..=13 { panel.move_pot("k", position) }
+  expect panel.value("p") == 60
+}
