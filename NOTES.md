@@ -1,7 +1,6 @@
 # Notes
 
 ## Open questions
-- In fine mode, a tenth of a click of 1 to 4 steps rounds to no step at all. That would break rule 3 for a slow click, and then rule 12 for a brisk one, so such a click is one step. If several slow clicks should make up one step instead, rule 3 and SPEC.md have to change.
 - Rule 13's deadline never comes for a value that's within `jitter` of an end. I let the end stand in for it, if the end is more than `jitter` from both a reading that was short of the value and the marker when the hint first asked. Noise alone can't do that, but it can finish such a turn after the hand has let go. The other choice is that a slow turn to the end can leave that value behind.
 
 ## Rules that must always hold
@@ -27,14 +26,14 @@ Each of these holds on every taper, with fine mode on or off.
 - A fast circular drag accelerates on a wheel. A dial follows the finger.
 - Several knobs may share a parameter. A pot is out of step whenever a preset or another knob has moved the value away from it.
 - Pots and encoder signals are followed even in a bank that gives them no parameter.
-- A new bank ends every drag and makes the next click slow, and a release does so for its own knob. Either forgets a turn of less than a click or a step. Selecting the current bank does nothing.
+- A new bank ends every drag and makes the next click slow, and a release does so for its own knob. Either forgets a wheel's part of a click, and a dial's part of a step. An encoder's click that's under way counts in the new bank. Selecting the current bank does nothing.
 - A preset that's undone before a pot's next reading doesn't put it at rest.
 - A click whose time is earlier than the last one's is slow.
 - Clicks that arrive together share the time since the last. `turn` takes up to a million at once.
 - A repeated position changes nothing, even in jump mode. Jitter doesn't move a pot's marker or hint either, unless it reads an end, or shows that the marker lags behind where the pot was left.
 - While a pickup under rule 13 is still to come, the hint doesn't point back, even if `knob_fraction` has just passed the value. It does once the pot reads the end.
 - A pot runs from `low` to `high` even for a parameter that wraps, and its hint never points across that seam.
-- What a dial is turned past a bounded end is forgotten, so turning back has an effect at once.
+- What a dial is turned past a bounded end is forgotten, so turning back starts from that end.
 - Angles are rounded to a thousandth of a degree.
 - A notch that's listed twice counts once.
 - With more than 25 notches, the default `notch_width` shrinks so that together they take at most half of the travel.
