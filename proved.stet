@@ -221,6 +221,7 @@ pub fn a_pot_picks_up_what_it_turns_through(
 
   if not is_asked_for(edit panel, turn) { return true }
   for position in readings {
+    // No reading that leaves the value alone can lose the pickup.
     invariant is_bound_to_pick_up(panel, turn)
 
     change = keep_turning(edit panel, turn, position)
