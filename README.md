@@ -107,7 +107,7 @@ Any value that's `set` is a preset, so a late echo of an earlier change makes a 
 
 **Jitter.** A pot has a marker, which follows its readings but ignores one that's within `jitter` of it, unless that continues its last turn. Hints, and whether it has reached or crossed a value, go by the marker. After a new bank, or once a reading finds that something else has changed its value, it's at rest and ignores them all, even at an end. If it's out of step, it also ignores jitter about the reading that it was left at.
 
-That can delay a pickup, but not lose it. Say that a pickup pot reads short of the value, and its hint points toward it. Unless the bank or the value changes, it picks the value up by the time that it reads more than `jitter` past it, and the hint doesn't point back before then. For a value that's within `jitter` of an end, the pot may have to back off and be turned to the end again.
+That can delay a pickup. Say that a pickup pot reads short of the value, and its hint points toward it. Unless the bank or the value changes, it picks the value up by the time that it reads more than `jitter` past it, and the hint doesn't point back before then. For a value that's within `jitter` of an end, the pot may have to back off and be turned to the end again.
 
 Pass in each pot's position at start-up if you can, since its first reading only says where it is. A half-cycle encoder rests in two ways, so `feed` it its pins at start-up, or give them as `at_rest`. Otherwise its first click can be lost, or go the wrong way. Poll an encoder fast enough to see every change, since a click in which both signals change at once is dropped.
 
