@@ -1,8 +1,5 @@
 # Notes
 
-## Open questions
-- Rule 13's deadline never comes for a value that's within `jitter` of an end. I let the end stand in for it, if the end is more than `jitter` from both a reading that was short of the value and the marker when the hint first asked. Noise alone can't do that, but it can finish such a turn after the hand has let go. The other choice is that a slow turn to the end can leave that value behind.
-
 ## Rules that must always hold
 Each of these holds on every taper, with fine mode on or off.
 1. Switching banks never changes a value.
@@ -17,48 +14,32 @@ Each of these holds on every taper, with fine mode on or off.
 10. Switching fine mode on or off never changes a value, or makes one jump at the next move.
 11. A click never goes further in fine mode than it would have without it.
 12. A faster click is never smaller than a slower one. That's its size, before a notch stops or holds it.
-13. A pickup pot that I turn through its value, as its hint asks, picks the value up, however slowly I turn. Once it reads short of the value with its hint pointing toward it, that's due by its first reading more than `jitter` beyond the last position that hasn't passed the value, unless the bank or the value changes first.
+13. A pickup pot that I turn through its value, as its hint asks, picks the value up, however slowly I turn. Once it reads short of the value with its hint pointing toward it, that's due by its first reading more than `jitter` beyond the last position that hasn't passed the value, unless the bank or the value changes first. For a value within `jitter` of an end, the end stands in for that deadline, if it's past the value, and more than `jitter` from both a reading that was short of the value and the marker when the hint first asked.
 
 ## Other rules
-- A slow click doesn't stick at a notch. A notch stops and holds only fast clicks.
-- A click past the end of a bounded parameter does nothing.
-- When a pot crosses the value in pickup mode, the value goes to where the pot now points, so a quick turn never leaves it behind.
-- A fast circular drag accelerates on a wheel. A dial follows the finger.
+### Parameters and banks
 - Several knobs may share a parameter. A pot is out of step whenever a preset or another knob has moved the value away from it.
 - Pots and encoder signals are followed even in a bank that gives them no parameter.
-- A new bank ends every drag and makes the next click slow, and a release does so for its own knob. Either forgets a wheel's part of a click, and a dial's part of a step. An encoder's click that's under way counts in the new bank. Selecting the current bank does nothing.
-- A preset that's undone before a pot's next reading doesn't put it at rest.
-- A click whose time is earlier than the last one's is slow.
-- Clicks that arrive together share the time since the last. `turn` takes up to a million at once.
-- A repeated position changes nothing, even in jump mode. Jitter doesn't move a pot's marker or hint either, unless it reads an end, or shows that the marker lags behind where the pot was left.
-- While a pickup under rule 13 is still to come, the hint doesn't point back, even if `knob_fraction` has just passed the value. It does once the pot reads the end.
-- A pot runs from `low` to `high` even for a parameter that wraps, and its hint never points across that seam.
-- What a dial is turned past a bounded end is forgotten, so turning back starts from that end.
-- Angles are rounded to a thousandth of a degree.
-- A notch that's listed twice counts once.
-- With more than 25 notches, the default `notch_width` shrinks so that together they take at most half of the travel.
+- Selecting the current bank does nothing.
+- The problem for a taper that's refused names its parameter.
+- With more than 25 notches, the default `notch_width` shrinks to the range's steps divided by the number of notches.
 - A ring always has at least one light on.
 
-### Tapers
-A taper says what value lies at each place from 0 to 1. It's linear (the default), logarithmic or by points. These rules are for the last two.
-- A logarithmic taper is within 0.0001 of a place of low × (high ÷ low)^place. Its low end has to be above zero.
-- Straight lines join the low end, the points and the high end. There has to be a point. Places are 1 to 999 thousandths, values are on a step and strictly inside the range, and both strictly rise in the order given.
-- A declaration that breaks those rules, or tapers a parameter that wraps, is refused with a problem that names the parameter.
-- A place gives the nearest step, and a tie goes up. A pot points at the value for its place.
-- A notch takes the same share of a pot's or a dial's travel as without a taper, at its value's place.
-- A glide moves the value's place at half or twice the speed of the pot's place, which stands still inside a notch. They meet when the pot catches the moving value, or comes to point at it. Passing where the value was before the reading isn't enough, though it is on a linear parameter.
-- A glide's small moves add up, until the pot is put at rest.
-- A dial moves the place evenly, and small moves add up. Starting a drag changes nothing, and dragging out and back in one mode, short of an end, restores the value.
-- A click of one step is still one step, even if it's fast. A click of n steps moves n ÷ the range's steps from the value's place, and at least one step. Clicks that arrive together are taken one by one.
-- Fractions and rings go by the places of the values, without notch widths.
+### Pots
+- When a pot crosses the value in pickup mode, the value goes to where the pot now points, so a quick turn never leaves it behind.
+- While a pickup under rule 13 is still to come, the hint keeps its way even if `knob_fraction` has just passed the value. It points back once the pot reads the end.
+- A preset that's undone before a pot's next reading goes unnoticed. It neither puts the pot at rest nor cancels a pickup that's still to come.
+- A repeated position changes nothing, even in jump mode. Noise doesn't move a pot's marker or hint either, unless it reads an end, or shows that the marker lags behind where the pot was left.
+- A pot runs from `low` to `high` even for a parameter that wraps, and its hint never points across that seam.
+- A gliding pot meets a linear value by passing where it was before the reading. On any other taper that isn't enough: it has to catch the moving value, or come to point at it.
+- On such a taper, a glide stands still while its pot is inside a notch, and its part of a step is forgotten when the pot is put at rest.
 
-### Fine mode
-It covers the whole panel, starts off, and stays as it is through a new bank or a release. It doesn't affect pots.
-- A dial moves a tenth as far along its travel, notch widths included, and small moves add up. `max_leap` goes by the finger's real angle.
-- A click has a tenth of its size, to the nearest step, and is at least one step. A tie gives the larger size, in either direction. Clicks that arrive together each have that size.
-- On a taper, it moves the value as any click of that size does. So one that has shrunk to one step moves exactly one.
-- A fast click that has shrunk to one step is still fast, so a notch stops and holds it. A wheel clicks at the same angles.
-- Switching in the middle of a drag or a turn keeps a dial's place within a step, a wheel's part of a click, the speed, and a notch's hold.
+### Clicks and drags
+- What a click or a dial turns past a bounded end is forgotten, so turning back starts from that end.
+- A click whose time is earlier than the last one's is slow.
+- Clicks that arrive together share the time since the last. So they have the same size, and each moves the value on from where the one before left it. `turn` takes up to a million at once.
+- A notch stops and holds only fast clicks. Those that arrive together all stop at the first notch in their way, on every taper, and even with a `notch_hold` of 0.
+- Angles are rounded to a thousandth of a degree.
 
 ### Known limits
 - Readings can't tell jitter from a hand, so rule 8 covers only a pot that's at rest. Noise can move a value in five cases:
