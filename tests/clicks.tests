@@ -1,9 +1,7 @@
-import knobs { Change, Encoder, Panel, Parameter, Pot, no_acceleration }
-import ./helpers { one_knob, percent }
+import knobs { Change, Encoder, Parameter, Pot, no_acceleration }
+import ./helpers { encoder, one_knob, percent }
 
 const wide = Parameter { name: "p", high: 1000, initial: 500, fastest_click: 37 }
-
-fn encoder(parameter: Parameter) -> Panel { one_knob(:encoder(Encoder {}), parameter) }
 
 test "a slow click is one step of its parameter's size" {
   var panel = encoder(Parameter { name: "p", low: -60, high: 12, step: 3, initial: 0 })

@@ -1,15 +1,7 @@
-import knobs { Bank, Dial, Encoder, Knob, Panel, Parameter, Pot, Wheel }
-import ./helpers { cliff, cutoff, one_knob }
+import knobs { Bank, Knob, Panel, Parameter, Pot, Wheel }
+import ./helpers { cliff, cutoff, encoder, grabbed_dial, one_knob }
 
 const gain = Parameter { name: "p", high: 1000, initial: 500 }
-
-// A dial whose drag has started at 0 degrees.
-fn dial(parameter: Parameter, is_fine: Bool, sweep: Int = 270) -> Panel {
-  var panel = one_knob(:dial(Dial { sweep }), parameter)
-  panel.set_fine_mode(is_fine)
-  expect panel.drag("k", 0.0, 0s) is none
-  panel
-}
 
 test "fine mode starts off, outlasts a new bank, and doesn't affect a pot" {
   var panel = Panel(
@@ -27,7 +19,7 @@ test "fine mode starts off, outlasts a new bank, and doesn't affect a pot" {
 }
 
 test "fine mode outlasts a release, until it's switched off" {
-  var panel = dial(gain, is_fine: true)
+  var panel = grabbed_dial(gain, is_fine: true)
   panel.release("k")
   expect panel.is_in_fine_mode()
   panel.set_fine_mode(false)
@@ -35,7 +27,7 @@ test "fine mode outlasts a release, until it's switched off" {
 }
 
 test "a fine dial moves a tenth as far, and a leap goes by the finger's real angle" {
-  var panel = dial(gain, is_fine: true)
+  var panel = grabbed_dial(gain, is_fine: true)
   moves = each(1, 270, 27_000)
   for n in 1..=moves { panel.drag("k", 27.0 * F64(n) / F64(moves), 0s) }
   expect panel.value("p") == 510
@@ -43,7 +35,7 @@ test "a fine dial moves a tenth as far, and a leap goes by the finger's real ang
 }
 
 test "a drag goes on from where it has got to when the mode is switched" {
-  var panel = dial(gain, is_fine: false)
+  var panel = grabbed_dial(gain, is_fine: false)
   expect panel.drag("k", 27.0, 0s)?.to == 600
   panel.set_fine_mode(true)
   expect panel.drag("k", 54.0, 0s)?.to == 610
@@ -53,7 +45,7 @@ test "a drag goes on from where it has got to when the mode is switched" {
 
 test "parts of a step add up across a switch" {
   // A step is a degree, or ten in fine mode.
-  var panel = dial(gain, is_fine: false, sweep: 1000)
+  var panel = grabbed_dial(gain, sweep: 1000, is_fine: false)
   expect panel.drag("k", 0.3, 0s) is none
   panel.set_fine_mode(true)
   expect panel.drag("k", 2.29, 0s) is none
@@ -62,13 +54,14 @@ test "parts of a step add up across a switch" {
 }
 
 test "ten fine quarter turns are a decade of a cutoff" {
-  var panel = dial(cutoff, is_fine: true)
+  var panel = grabbed_dial(cutoff, is_fine: true)
   for n in 1..=10 { panel.drag("k", 90.0 * F64(n), 0s) }
   expect panel.value("p") == 200
 }
 
 test "a fine dial takes a parameter that wraps across its seam" {
-  var panel = dial(Parameter { name: "p", high: 359, wraps: true }, is_fine: true, sweep: 360)
+  var panel =
+    grabbed_dial(Parameter { name: "p", high: 359, wraps: true }, sweep: 360, is_fine: true)
   expect panel.drag("k", -20.0, 0s)?.to == 358
   expect panel.drag("k", 30.0, 0s)?.to == 3
 }
@@ -81,14 +74,14 @@ test "the least fine move counts on the longest sweep of the widest taper" {
     notch_width: 2_000_000_000_000,
   }
 
-  var panel = dial(parameter, is_fine: true, sweep: 1_000_000)
+  var panel = grabbed_dial(parameter, sweep: 1_000_000, is_fine: true)
   expect panel.drag("k", 0.001, 0s)?.to == 400_000
   expect panel.drag("k", 0.0, 0s)?.to == 0
 }
 
 // An encoder that had its first click at 0s, and was then switched to fine mode.
 fn turning(parameter: Parameter, direction: Int = 1) -> Panel {
-  var panel = one_knob(:encoder(Encoder {}), parameter)
+  var panel = encoder(parameter)
   panel.turn("k", direction, 0s)
   panel.set_fine_mode(true)
   panel

@@ -1,7 +1,7 @@
 // What has to hold for any parameter and any knob, however oddly they're declared.
 
-import knobs { Dial, Encoder, Kind, Panel, Parameter, Pot, Signals, Takeover, Taper }
-import ./helpers { one_knob }
+import knobs { Dial, Kind, Panel, Parameter, Pot, Signals, Takeover, Taper }
+import ./helpers { encoder, follow, one_knob }
 
 type Shape {
   low: i16,
@@ -140,7 +140,7 @@ test "a fine click never goes further, and a faster one goes as far unless it's 
   is_clockwise: Bool,
 ) {
   parameter = Parameter { ..shape.parameter(), wraps: false, fastest_click: Int(fastest) + 1 }
-  var panel = one_knob(:encoder(Encoder {}), parameter)
+  var panel = encoder(parameter)
   direction = if is_clockwise { 1 } else { -1 }
   panel.turn("k", direction, 0s)
 
@@ -179,11 +179,7 @@ test "a pot's values never fall as it's turned up, from the low end to the high"
   parameter = shape.parameter()
   var panel = one_knob(:pot(Pot { takeover: :jump }), parameter)
   panel.move_pot("k", 1)
-  values = List.filled_by(128, position => {
-    panel.move_pot("k", position)
-    panel.value("p")
-  })
-
+  values = follow(edit panel, List.filled_by(128, position => position))
   expect values.is_sorted() and values[0] == parameter.low and values[127] == parameter.high
 }
 

@@ -1,13 +1,7 @@
 import knobs { Dial, Encoder, Hint, Indicator, Panel, Parameter, Pot, Wheel }
-import ./helpers { one_knob, percent }
+import ./helpers { one_knob, percent, ring_at }
 
 fn hint(panel: Panel) -> Hint? { panel.show("k")?.hint }
-
-fn lights(parameter: Parameter, value: Int, count: Size) -> Text {
-  panel = one_knob(:encoder(Encoder {}), Parameter { ..parameter, initial: value })
-  shown = panel.show("k", count) else panic("the knob has a parameter")
-  shown.ring.map(is_on => if is_on { "#" } else { "." }).join("")
-}
 
 test "an indicator shows the value, and where the pot points" {
   var panel = one_knob(:pot(Pot { max_position: 1000 }), Parameter { ..percent, notches: [80] })
@@ -61,20 +55,20 @@ test "a knob without a parameter shows nothing" {
 }
 
 test "a bar grows from the low end to the nearest light" {
-  expect [0, 12, 13, 50, 100].map(value => lights(percent, value, 5))
+  expect [0, 12, 13, 50, 100].map(value => ring_at(percent, value, 5))
     == ["#....", "#....", "##...", "###..", "#####"]
 
-  expect lights(percent, 50, 1) == "#" and lights(percent, 50, 0) == ""
+  expect ring_at(percent, 50, 1) == "#" and ring_at(percent, 50, 0) == ""
 }
 
 test "a bar can grow both ways from a value, which has to be in range" {
   pan = Parameter { name: "p", low: -50, high: 50, ring: :bar_from(0) }
-  expect [-50, 0, 25].map(value => lights(pan, value, 5)) == ["###..", "..#..", "..##."]
-  expect lights(Parameter { ..pan, ring: :bar_from(51) }, 0, 5) fails :bad_value("p", 51)
+  expect [-50, 0, 25].map(value => ring_at(pan, value, 5)) == ["###..", "..#..", "..##."]
+  expect ring_at(Parameter { ..pan, ring: :bar_from(51) }, 0, 5) fails :bad_value("p", 51)
 }
 
 test "a dot goes round a closed ring for a parameter that wraps" {
   hue = Parameter { name: "p", high: 359, wraps: true, ring: :dot }
-  expect [0, 89, 90, 180, 359].map(value => lights(hue, value, 4))
+  expect [0, 89, 90, 180, 359].map(value => ring_at(hue, value, 4))
     == ["#...", "#...", ".#..", "..#.", "...#"]
 }

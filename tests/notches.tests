@@ -1,9 +1,7 @@
 import knobs { Acceleration, Encoder, Panel, Parameter, Pot, Wheel }
-import ./helpers { one_knob }
+import ./helpers { encoder, follow, one_knob }
 
 const pan = Parameter { name: "p", low: -50, high: 50, notches: [0], fastest_click: 10 }
-
-fn encoder(parameter: Parameter) -> Panel { one_knob(:encoder(Encoder {}), parameter) }
 
 // Returns the value after each of some evenly spaced clicks.
 fn spin(edit panel: Panel, clicks: Int, pace: Duration, start: Duration = 0s) -> List<Int> {
@@ -75,10 +73,7 @@ test "a fast turn stops at a notch beyond where its parameter wraps" {
 // Returns the value at each of a pot's positions, starting from the low end.
 fn sweep(parameter: Parameter, pot: Pot) -> List<Int> {
   var panel = one_knob(:pot(pot), parameter)
-  List.filled_by(pot.max_position + 1, position => {
-    panel.move_pot("k", position)
-    panel.value("p")
-  })
+  follow(edit panel, List.filled_by(pot.max_position + 1, position => position))
 }
 
 test "a notch takes up more of a pot's travel, and hides no value" {

@@ -1,9 +1,8 @@
 // A noisy pickup pot that was left close to its value, and is then turned through it.
 
 import knobs { Bank, Encoder, Hint, Knob, Panel, Parameter, Pot }
-import ./helpers { cutoff }
+import ./helpers { cutoff, ten_bit }
 
-const ten_bit = Pot { max_position: 1023, jitter: 4 }
 const plain = Parameter { name: "p", high: 1023 }
 
 // The pot "k" and the encoder "e" share a parameter in each of the banks "first" and "second".

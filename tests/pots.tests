@@ -1,17 +1,9 @@
 import knobs { Change, Hint, Panel, Parameter, Pot, Takeover }
-import ./helpers { one_knob, percent }
+import ./helpers { follow, one_knob, percent, ten_bit, visit_idle_bank }
 
 // Its positions are the same as its parameter's values, and that starts at 80.
 fn fader(takeover: Takeover = :pickup) -> Panel {
   one_knob(:pot(Pot { max_position: 100, takeover }))
-}
-
-// Returns the value after each reading.
-fn follow(edit panel: Panel, positions: [Int]) -> List<Int> {
-  positions.map(position => {
-    panel.move_pot("k", position)
-    panel.value("p")
-  })
 }
 
 test "a pot at zero does nothing until it reaches eighty" {
@@ -98,8 +90,7 @@ test "jitter doesn't undo a preset, or change a value after a bank switch" {
   expect follow(edit panel, [49, 48]) == [10, 10]
 
   panel.set("p", 50)
-  panel.select_bank("idle")
-  panel.select_bank("main")
+  visit_idle_bank(edit panel)
   expect follow(edit panel, [49, 48]) == [50, 50]
 }
 
@@ -116,13 +107,12 @@ test "a noisy pot still reaches its end" {
   expect follow(edit panel, [99, 100, 99, 98]) == [99, 100, 100, 100]
 }
 
-fn ten_bit(takeover: Takeover, initial: Int) -> Panel {
-  pot = Pot { max_position: 1023, takeover, jitter: 4 }
-  one_knob(:pot(pot), Parameter { name: "p", high: 1023, initial })
+fn ten_bit_fader(takeover: Takeover, initial: Int) -> Panel {
+  one_knob(:pot(Pot { ..ten_bit, takeover }), Parameter { name: "p", high: 1023, initial })
 }
 
 test "jitter that touches an end doesn't undo a preset" {
-  var panel = ten_bit(each(Takeover.all), 0)
+  var panel = ten_bit_fader(each(Takeover.all), 0)
   (start, noise) = each((2, [3, 0]), (1021, [1020, 1023]))
   panel.move_pot("k", start)
   panel.set("p", 800)
@@ -130,7 +120,7 @@ test "jitter that touches an end doesn't undo a preset" {
 }
 
 test "jitter that touches an end doesn't change a value at start-up, or after a bank switch" {
-  var panel = ten_bit(each(Takeover.all), 800)
+  var panel = ten_bit_fader(each(Takeover.all), 800)
   expect follow(edit panel, [2, 3, 0]) == [800, 800, 800]
   panel.select_bank("idle")
   expect follow(edit panel, [1023, 1021]) == [800, 800]
@@ -147,11 +137,7 @@ test "a pot at rest leaves any value alone, at every position" {
         _ = follow(edit panel, [(rest + 50) % 100, rest])
         if is_preset and panel.value("p") == value { continue }
         panel.set("p", value)
-        if not is_preset {
-          panel.select_bank("idle")
-          panel.select_bank("main")
-        }
-
+        if not is_preset { visit_idle_bank(edit panel) }
         expect follow(edit panel, [low + 1, low, low + 2, low]).all(now => now == value)
       }
     }
@@ -174,7 +160,7 @@ test "a steady turn takes a noisy pot all the way to either end" {
 }
 
 test "a pot at rest beside an end can still be brought into step" {
-  var panel = ten_bit(:pickup, 800)
+  var panel = ten_bit_fader(:pickup, 800)
   panel.move_pot("k", 2)
   (value, hint) = each((0, Hint.in_step), (1, Hint.turn_clockwise))
   panel.set("p", value)
@@ -202,11 +188,7 @@ test "noise doesn't finish a turn after a new bank or a preset" {
   var panel = fallen_back(each(Takeover.all))
   value = each(49, 90)
   panel.set("p", value)
-  if each(true, false) {
-    panel.select_bank("idle")
-    panel.select_bank("main")
-  }
-
+  if each(true, false) { visit_idle_bank(edit panel) }
   expect follow(edit panel, [48, 47, 46, 48]) == [value, value, value, value]
 }
 
@@ -239,8 +221,7 @@ test "a pot picks up a value that it crosses from its last reading, wherever it 
 
 test "a pot that's in step keeps its hold on the value through noise and a visit to another bank" {
   var panel = fallen_back(:pickup)
-  panel.select_bank("idle")
-  panel.select_bank("main")
+  visit_idle_bank(edit panel)
   expect follow(edit panel, [47, 46, 30]) == [47, 46, 30]
 }
 

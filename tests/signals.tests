@@ -1,5 +1,5 @@
 import knobs { Encoder, Panel, Parameter, Signals }
-import ./helpers { one_knob, percent }
+import ./helpers { encoder, one_knob, percent }
 
 // Feeds readings such as "01 00", a millisecond apart, and returns each new value.
 fn feed(edit panel: Panel, readings: Str, start: Duration = 0s) -> List<Int> {
@@ -11,8 +11,6 @@ fn feed(edit panel: Panel, readings: Str, start: Duration = 0s) -> List<Int> {
 
   values
 }
-
-fn encoder() -> Panel { one_knob(:encoder(Encoder {})) }
 
 test "a whole cycle is one click, and the signal that leads gives its direction" {
   var panel = encoder()
@@ -53,7 +51,7 @@ test "a half-cycle encoder that's read at start-up gets its first click, from ei
 }
 
 test "a fast turn accelerates, even if its contacts bounce" {
-  var panel = one_knob(:encoder(Encoder {}), Parameter { ..percent, initial: 0 })
+  var panel = encoder(Parameter { ..percent, initial: 0 })
   expect feed(edit panel, "01 00 10 11 10 11 ".repeat(3)) == [1, 6, 11]
 }
 

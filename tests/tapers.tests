@@ -1,19 +1,13 @@
-import knobs { Dial, Encoder, Indicator, Panel, Parameter, Pot, Takeover, Wheel }
-import ./helpers { cliff, cutoff, level, one_knob }
-
-fn shown_at(parameter: Parameter, value: Int, lights: Size = 0) -> Indicator {
-  panel = one_knob(:encoder(Encoder {}), Parameter { ..parameter, initial: value })
-  panel.show("k", lights) else panic("it has a parameter")
-}
-
-fn ring_of(shown: Indicator) -> Text {
-  shown.ring.map(is_on => if is_on { "#" } else { "." }).join("")
+import knobs { Panel, Parameter, Pot, Takeover, Wheel }
+import ./helpers {
+  circle, cliff, cutoff, encoder, follow, grabbed_dial, level, one_knob, ring_at, shown_at,
+  visit_idle_bank,
 }
 
 test "1000 Hz is more than halfway along a cutoff" {
-  shown = shown_at(cutoff, 1000, lights: 15)
+  shown = shown_at(cutoff, 1000)
   expect shown.fraction.to_fixed(3) == "0.566" and shown.knob_fraction == shown.fraction
-  expect ring_of(shown) == "#########......"
+  expect ring_at(cutoff, 1000, 15) == "#########......"
 }
 
 test "a fraction is the value's place, and leaves out notch widths" {
@@ -31,12 +25,12 @@ test "a point's fraction is exact on the widest ranges" {
 }
 
 test "both ends of a bar go by places, and so does a dot" {
-  expect ring_of(shown_at(Parameter { ..level, ring: :bar_from(0) }, -300, 9)) == "..#####.."
-  expect ring_of(shown_at(Parameter { ..level, ring: :dot }, -300, 9)) == "..#......"
+  expect ring_at(Parameter { ..level, ring: :bar_from(0) }, -300, 9) == "..#####.."
+  expect ring_at(Parameter { ..level, ring: :dot }, -300, 9) == "..#......"
 }
 
 test "a place that's halfway between two lights gets the later one" {
-  expect ring_of(shown_at(level, -300, 3)) == "##." and ring_of(shown_at(level, -301, 3)) == "#.."
+  expect ring_at(level, -300, 3) == "##." and ring_at(level, -301, 3) == "#.."
 }
 
 // A pot whose first reading was 0.
@@ -44,14 +38,6 @@ fn pot(parameter: Parameter, max_position: Int, takeover: Takeover = :jump) -> P
   var panel = one_knob(:pot(Pot { max_position, takeover }), parameter)
   panel.move_pot("k", 0)
   panel
-}
-
-// Returns the value after each reading.
-fn follow(edit panel: Panel, positions: [Int]) -> List<Int> {
-  positions.map(position => {
-    panel.move_pot("k", position)
-    panel.value("p")
-  })
 }
 
 test "each third of a pot is a decade of a cutoff" {
@@ -128,30 +114,14 @@ test "a glide stands still while its pot is in a notch" {
 test "a new bank or a preset forgets a glide of less than a step" {
   var panel = pot(Parameter { ..level, initial: 0 }, 1000, :glide)
   expect follow(edit panel, [1, 2]) == [0, 0]
-  panel.select_bank("idle")
-  panel.select_bank("main")
+  visit_idle_bank(edit panel)
   expect follow(edit panel, [3, 4, 5, 7]) == [0, 0, 1, 1]
   panel.set("p", 50)
   expect follow(edit panel, [8, 9, 10]) == [50, 50, 51]
 }
 
-// A dial whose drag has started at 0 degrees.
-fn dial(parameter: Parameter, sweep: Int = 270) -> Panel {
-  var panel = one_knob(:dial(Dial { sweep }), parameter)
-  expect panel.drag("k", 0.0, 0s) is none
-  panel
-}
-
-// Returns the value after each angle.
-fn circle(edit panel: Panel, angles: [F64]) -> List<Int> {
-  angles.map(degrees => {
-    panel.drag("k", degrees, 0s)
-    panel.value("p")
-  })
-}
-
 test "a third of a dial is a decade of a cutoff, in one move or in many" {
-  var panel = dial(cutoff)
+  var panel = grabbed_dial(cutoff)
   moves = each(1, 900)
   expect circle(edit panel, List.filled_by(moves, n => 90.0 * F64(n + 1) / F64(moves))).last()
     == 200
@@ -161,18 +131,18 @@ test "dragging out and back restores the value, however steep the taper" {
   widest = Parameter { ..cutoff, low: 1, high: cliff.high }
   (parameter, initial) = each((cutoff, 12_345), (cliff, 12_345), (widest, widest.high - 1))
   notches: List<knobs.Value> = each([], [initial], [initial - 1, initial + 1])
-  var panel = dial(Parameter { ..parameter, initial, notches }, each(270, 1_000_000))
+  var panel = grabbed_dial(Parameter { ..parameter, initial, notches }, each(270, 1_000_000))
   expect circle(edit panel, [-30.0, -7.001, 0.0]).last() == initial
 }
 
 test "circling past the end of a taper stays there, and turning back leaves it at once" {
-  var panel = dial(cutoff)
+  var panel = grabbed_dial(cutoff)
   expect circle(edit panel, [-90.0, 0.0, 120.0, 240.0, 360.0, 270.0, 180.0])[1..]
     is [200, _, 20_000, 20_000, _, 200]
 }
 
 test "a drag on a taper goes on from a value that was set in the middle of it" {
-  var panel = dial(level, 100)
+  var panel = grabbed_dial(level, 100)
   expect circle(edit panel, [25.0]) == [-300]
   panel.set("p", 0)
   expect circle(edit panel, [25.0, 37.5]) == [0, 50]
@@ -180,12 +150,12 @@ test "a drag on a taper goes on from a value that was set in the middle of it" {
 
 test "a fast click of an encoder or a wheel moves a cutoff's place, as far as a notch" {
   parameter = Parameter { ..cutoff, initial: 199, notches: each([], [250]) }
-  var encoder = one_knob(:encoder(Encoder {}), parameter)
+  var knob = encoder(parameter)
   var wheel = one_knob(:wheel(Wheel {}), parameter)
   wheel.drag("k", 0.0, 0s)
   values = List.filled_by(3, n => {
-    expect encoder.turn("k", 1, n * 10ms) == wheel.drag("k", F64(n + 1) * 15.0, n * 10ms)
-    encoder.value("p")
+    expect knob.turn("k", 1, n * 10ms) == wheel.drag("k", F64(n + 1) * 15.0, n * 10ms)
+    knob.value("p")
   })
 
   if parameter.notches.is_empty() {
@@ -197,7 +167,7 @@ test "a fast click of an encoder or a wheel moves a cutoff's place, as far as a 
 
 test "a click that would be one step is still one step, however steep the taper" {
   (fastest_click, pace) = each((999, 100ms), (999, 99ms), (1, 1ms))
-  var panel = one_knob(:encoder(Encoder {}), Parameter { ..cutoff, initial: 19_000, fastest_click })
+  var panel = encoder(Parameter { ..cutoff, initial: 19_000, fastest_click })
   expect panel.turn("k", 1, 0s)?.to == 19_001
   expect panel.turn("k", 1, pace)?.to == 19_002
   expect panel.turn("k", 3, 4 * pace)?.to == 19_005
@@ -205,7 +175,7 @@ test "a click that would be one step is still one step, however steep the taper"
 
 test "the most and the largest clicks stop at the end of the widest taper" {
   parameter = Parameter { ..cliff, initial: 0, fastest_click: 2_000_000_000_000 }
-  var panel = one_knob(:encoder(Encoder {}), parameter)
+  var panel = encoder(parameter)
   (direction, end) = each((1, cliff.high), (-1, cliff.low))
   panel.turn("k", direction, 0s)
   expect panel.turn("k", direction * 1_000_000, 1ms)?.to == end
