@@ -1,4 +1,6 @@
-import knobs { Bank, Dial, Encoder, Indicator, Kind, Knob, Panel, Parameter, Pot, Sweep }
+import knobs {
+  Bank, Dial, Encoder, Indicator, Kind, Knob, Panel, Parameter, Position, Pot, Sweep, Takeover,
+}
 
 pub const percent = Parameter { name: "p", high: 100, initial: 80 }
 pub const cutoff = Parameter { name: "p", low: 20, high: 20_000, taper: :logarithmic }
@@ -31,6 +33,11 @@ pub fn one_knob(kind: Kind, parameter: Parameter = percent) -> Panel {
       Bank { name: "idle", assignments: [] },
     ],
   )
+}
+
+// A pot whose positions are the same as its parameter's values. The value starts at 80.
+pub fn fader(takeover: Takeover = :pickup, jitter: Position = 0) -> Panel {
+  one_knob(:pot(Pot { max_position: 100, takeover, jitter }))
 }
 
 pub fn encoder(parameter: Parameter = percent) -> Panel {

@@ -1,7 +1,49 @@
-// A noisy pickup pot that was left close to its value, and is then turned through it.
+// A pot in pickup mode, first without jitter and then with it.
 
-import knobs { Bank, Encoder, Hint, Knob, Panel, Parameter, Pot }
-import ./helpers { cutoff, ten_bit }
+import knobs { Bank, Change, Encoder, Hint, Knob, Panel, Parameter, Pot }
+import ./helpers { cutoff, fader, follow, one_knob, percent, ten_bit }
+
+test "a pot at zero does nothing until it reaches eighty" {
+  var panel = fader()
+  expect follow(edit panel, [0, 40, 79, 10, 80, 79, 0]) == [80, 80, 80, 80, 80, 79, 0]
+}
+
+test "a pot picks up a value that it leaps over, from either side" {
+  var panel = fader()
+  expect follow(edit panel, [100, 81]) == [80, 80]
+  expect panel.move_pot("k", 75) == Change { parameter: "p", from: 80, to: 75 }
+  panel.set("p", 90)
+  expect follow(edit panel, [76, 95]) == [90, 95]
+}
+
+test "a pot that was turned in another bank has to pick up again" {
+  var panel = fader()
+  expect follow(edit panel, [80, 70]) == [80, 70]
+  panel.select_bank("idle")
+  expect follow(edit panel, [10]) == [70]
+  panel.select_bank("main")
+  expect follow(edit panel, [10, 11, 71]) == [70, 70, 71]
+}
+
+test "a coarse pot picks up a value that lies between two of its positions" {
+  var panel = one_knob(:pot(Pot {}), Parameter { ..percent, high: 12_700, initial: 150 })
+  expect follow(edit panel, [0, 1, 2]) == [150, 150, 200]
+}
+
+test "a late echo is a preset, so a pickup pot lets go unless it's left out" {
+  (is_echoed, expected) = each((true, 12), (false, 60))
+  var panel = one_knob(:pot(Pot {}), Parameter { name: "p", high: 127, initial: 10 })
+  var echo: Int? = none
+  for position in 10..=60 {
+    change = panel.move_pot("k", position)
+    if is_echoed and echo is some(value) { panel.set("p", value) }
+    echo = change?.to
+  }
+
+  expect panel.value("p") == expected
+}
+
+// In the rest, a noisy pot was left close to its value, and is then turned through it.
 
 const plain = Parameter { name: "p", high: 1023 }
 
