@@ -104,7 +104,8 @@ fn Ruler.resume(self, last: i128?) -> i128 {
   i128(track.cell_of(@setting)) * @cell_size
 }
 
-// What's turned past a bounded end is forgotten, so turning back has an effect at once.
+// What's turned past a bounded end is forgotten, so turning back starts from that end. The value
+// stays until the drag has crossed half a step, and the width of any notch that's there.
 fn Ruler.slide(self, from: i128, ticks: Ticks) -> i128 {
   require 0 <= from <= @end()
   claim 0 <= result <= @end()

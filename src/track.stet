@@ -1,7 +1,8 @@
 // Lays a parameter's levels out along the travel of a knob that moves smoothly.
 //
 // The travel is a row of cells. Each level has one, and a notch has `notch_width` more. So a notch
-// is easy to land on, and unlike with snapping, the values beside it can still be reached.
+// is easy to land on, and unlike with snapping, the values beside it keep their cells. A pot with
+// fewer positions than there are cells skips some, so a notch can put values out of its reach.
 
 import ./setting { Level, Setting }
 

@@ -1,5 +1,5 @@
 import knobs { Acceleration, Dial, Kind, Panel, Parameter, Pot, Wheel, no_acceleration }
-import ./helpers { circle, dial, one_knob, percent, visit_idle_bank }
+import ./helpers { circle, dial, grabbed_dial, one_knob, percent, visit_idle_bank }
 
 // It clicks every 15 degrees, and its parameter starts at 80.
 fn wheel() -> Panel { one_knob(:wheel(Wheel {})) }
@@ -27,6 +27,11 @@ test "a finger that trembles at a click doesn't make the value flicker" {
 test "a fast drag accelerates a wheel" {
   var panel = wheel()
   expect circle(edit panel, [0.0, -15.0, -30.0, -45.0], 10ms) == [80, 79, 74, 69]
+}
+
+test "a wheel's clicks that queue up with the same time count as the fastest" {
+  var panel = one_knob(:wheel(Wheel {}), Parameter { name: "p", high: 1000, initial: 200 })
+  expect circle(edit panel, [0.0, 15.0, 30.0, 45.0, 60.0], 0s) == [200, 201, 251, 301, 351]
 }
 
 test "cutting across the center isn't a turn, and the drag goes on from there" {
@@ -98,12 +103,20 @@ test "moves that are far smaller than a step add up on a dial, without drift" {
   expect circle(edit panel, there.reversed()).last() == 80
 }
 
-test "circling past an end stays there, and turning back leaves it at once" {
+test "circling past an end stays there, and turning back starts from that end" {
   var panel = each(dial(percent), wheel())
   (direction, end) = each((1.0, 100), (-1.0, 0))
   values = circle(edit panel, List.filled_by(101, n => direction * F64(n * 30)))
   expect (if end == 0 { values.reversed() } else { values }).is_sorted() and values.last() == end
   expect panel.drag("k", direction * 2985.0, 200s) is some(change) and (change.to - end).abs() <= 6
+}
+
+test "turning back from past an end has to cross a notch that's there" {
+  (is_fine, last_on_notch) = each((false, 80.0), (true, -15.0))
+  parameter = Parameter { name: "p", high: 1000, initial: 1000, notches: [1000] }
+  var panel = grabbed_dial(parameter, is_fine: is_fine)
+  expect circle(edit panel, [90.0, last_on_notch, last_on_notch - 1.0])
+    == [1000, 1000, if is_fine { 999 } else { 998 }]
 }
 
 test "a parameter that wraps follows a dial round and round" {

@@ -1,4 +1,4 @@
-import knobs { Acceleration, Encoder, Panel, Parameter, Pot, Wheel }
+import knobs { Acceleration, Encoder, Panel, Parameter, Pot, Taper, Wheel }
 import ./helpers { encoder, follow, one_knob }
 
 const pan = Parameter { name: "p", low: -50, high: 50, notches: [0], fastest_click: 10 }
@@ -53,6 +53,17 @@ test "clicks that arrive together pass a notch if they're slow, and are held the
   expect panel.turn("k", -3, 1030ms) is none
 }
 
+test "fast clicks that arrive together all stop at the first notch, even if it has no hold" {
+  taper: Taper = each(:linear, :points([(500, 500)]))
+  parameter = Parameter { name: "p", high: 1000, initial: 200, notches: [210], taper }
+  acceleration = Acceleration { notch_hold: 0s }
+  var together = one_knob(:encoder(Encoder { acceleration }), parameter)
+  expect together.turn("k", 1, 0s)?.to == 201
+  var singly = copy together
+  expect together.turn("k", 5, 50ms)?.to == 210
+  expect spin(edit singly, 5, 10ms, start: 10ms) == [210, 260, 310, 360, 410]
+}
+
 test "a fast turn can't go all the way round and past the notch that it left" {
   var panel = encoder(Parameter { ..pan, wraps: true, fastest_click: 150, initial: -1 })
   expect spin(edit panel, 40, 10ms) == List.filled(40, 0)
@@ -76,9 +87,18 @@ fn sweep(parameter: Parameter, pot: Pot) -> List<Int> {
   follow(edit panel, List.filled_by(pot.max_position + 1, position => position))
 }
 
-test "a notch takes up more of a pot's travel, and hides no value" {
+test "a notch takes up more of a pot's travel, and hides no value if it has positions enough" {
   parameter = Parameter { name: "p", high: 5, notches: [5, 0, 2], notch_width: 2 }
   expect sweep(parameter, Pot { max_position: 11 }) == [0, 0, 0, 1, 2, 2, 2, 3, 4, 5, 5, 5]
+}
+
+test "a notch can put values out of a coarse pot's reach" {
+  parameter = Parameter { name: "p", high: 127, notches: [64] }
+  every_value = List.filled_by(128, value => value)
+  values = sweep(parameter, Pot {})
+  expect values[61..=67] == [63, 64, 64, 64, 64, 64, 65]
+  expect every_value.filter(value => not values.has(value)) == [13, 40, 87, 114]
+  expect sweep(Parameter { ..parameter, notch_width: 0 }, Pot {}) == every_value
 }
 
 test "a notch that's listed twice counts once" {

@@ -176,6 +176,40 @@ test "noise doesn't finish a crossing after a new bank or a preset" {
   expect read_all(edit panel, [508, 504, 507]) == (value, :turn_counterclockwise)
 }
 
+test "a preset that's undone before the next reading doesn't cancel a pickup" {
+  var panel = switched_after([500, 504])
+  _ = read_all(edit panel, [501, 505])
+  panel.set("second", 100)
+  expect panel.show("k")?.hint == :turn_counterclockwise
+  panel.set("second", 502)
+  expect panel.show("k")?.hint == :turn_clockwise
+  expect panel.move_pot("k", 506) is none
+  expect read_all(edit panel, [507]) == (507, :in_step)
+}
+
+test "a preset that a reading has seen cancels a pickup, even if it's undone" {
+  var panel = switched_after([500, 504])
+  _ = read_all(edit panel, [501, 505])
+  panel.set("second", 100)
+  expect read_all(edit panel, [505]) == (100, :turn_counterclockwise)
+  panel.set("second", 502)
+  expect panel.show("k")?.hint == :turn_counterclockwise
+  expect panel.move_pot("k", 506) is none and panel.move_pot("k", 507) is none
+}
+
+test "an end picks up a value beside it, after a turn that's longer than the jitter" {
+  var panel = switched_after([5, 1], Parameter { ..plain, initial: 3 })
+  expect turn(edit panel, 5, 1) == (3, :turn_counterclockwise)
+  expect read_all(edit panel, [0]) == (0, :in_step)
+}
+
+test "an end leaves a value beside it, if the marker was already within the jitter of that end" {
+  var panel = switched_after([4], Parameter { ..plain, initial: 3 })
+  expect read_all(edit panel, [4]) == (3, :turn_counterclockwise)
+  for position in reverse 0..=3 { expect panel.move_pot("k", position) is none }
+  expect panel.show("k")?.hint == :turn_clockwise
+}
+
 test "noise that crosses a value and touches an end leaves it, and the hint points back" {
   var panel = switched_after([1018, 1022], Parameter { ..plain, initial: 1020 })
   expect read_all(edit panel, [1019]) == (1020, :turn_clockwise)

@@ -135,7 +135,7 @@ test "dragging out and back restores the value, however steep the taper" {
   expect circle(edit panel, [-30.0, -7.001, 0.0]).last() == initial
 }
 
-test "circling past the end of a taper stays there, and turning back leaves it at once" {
+test "circling past the end of a taper stays there, and turning back starts from that end" {
   var panel = grabbed_dial(cutoff)
   expect circle(edit panel, [-90.0, 0.0, 120.0, 240.0, 360.0, 270.0, 180.0])[1..]
     is [200, _, 20_000, 20_000, _, 200]
