@@ -10,12 +10,14 @@ import ./src/dial
 import ./src/drag { angle_of }
 import ./src/encoder
 import ./src/indicator { indicator_for }
-import ./src/pot { points_at }
+import ./src/pointing { points_at }
+import ./src/pot
 import ./src/problem
 import ./src/quadrature
 import ./src/rules
 import ./src/setting
 import ./src/spin { Clicks }
+import ./src/takeover
 import ./src/taper
 import ./src/wheel
 
@@ -34,7 +36,7 @@ pub type Knob = control.Knob
 pub type Kind = control.Kind
 pub type Pot = pot.Pot
 pub type Position = pot.Position
-pub type Takeover = pot.Takeover
+pub type Takeover = takeover.Takeover
 pub type Encoder = encoder.Encoder
 pub type Detents = quadrature.Detents
 pub type Signals = quadrature.Signals

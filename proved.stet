@@ -3,7 +3,8 @@
 import ./knobs { Change, Hint, Panel, Position }
 import ./src/dial { Dial, DialState }
 import ./src/drag { Angle }
-import ./src/pot { Pot, end_of, pointing_keeps_order, points_at }
+import ./src/pointing { pointing_keeps_order, points_at }
+import ./src/pot { Pot, end_of }
 import ./src/quadrature { Decoder, Detents, signals_at }
 import ./src/setting { Setting }
 import ./src/spin { Clicks, fine_goes_no_further, slower_goes_no_further }

@@ -1,22 +1,11 @@
 // A knob or a fader that has two ends, and reports its absolute position.
 
-import ./curve { Curve, Place, never_falls }
-import ./rescale { rescale, rescale_up }
+import ./curve { Place }
+import ./pointing { place_of, pointing_keeps_order, points_at }
 import ./setting { Level, Setting }
-import ./tapered_track
-import ./track
+import ./takeover { Takeover, glide_along, is_between, resume_glide, take_over }
 
 pub type Position = Int where 0 <= it <= 0xffff_ffff
-
-// What turning a pot does while it doesn't point at its parameter's value.
-pub type Takeover =
-  // Nothing, until it reaches or crosses the value.
-  | pickup
-  // The value follows at once, and closes the gap: at half the pot's speed if the pot is coming
-  // toward it, and at twice its speed if the pot is going away.
-  | glide
-  // The value leaps to where the pot points.
-  | jump
 
 pub data Pot {
   // Positions run from 0 up to this, which is 127 for MIDI or 1023 for a 10-bit converter.
@@ -230,8 +219,6 @@ fn PotState.is_on_its_way(self, from: Position, to: Position, setting: read Sett
     and is_between(current.level, points_at(@pot, from, current), points_at(@pot, to, current))
 }
 
-fn is_between(level: Level, a: Level, b: Level) -> Bool { min(a, b) <= level <= max(a, b) }
-
 fn is_beyond(level: Level, other: Level, is_clockwise: Bool) -> Bool {
   if is_clockwise { level > other } else { level < other }
 }
@@ -243,117 +230,3 @@ pub fn PotState.approach_to(self, setting: Setting) -> Approach? {
 
 // The level that the pot points at, or none before its first reading.
 pub fn PotState.aim(self, setting: Setting) -> Level? { points_at(@pot, try @position, setting) }
-
-pub fn points_at(pot: Pot, position: Position, setting: Setting) -> Level {
-  require position <= pot.max_position
-  claim if position == 0 { result == 0 }
-  claim if position == pot.max_position { result == setting.top }
-
-  if setting.curve is some(curve) {
-    return curve.level_at(place_of(pot, position, setting, curve))
-  }
-
-  track.level_at(setting, rescale(position, pot.max_position, track.last_cell(setting)))
-}
-
-fn place_of(pot: Pot, position: Position, setting: Setting, curve: Curve) -> Place {
-  require position <= pot.max_position and curve.top == setting.top
-
-  distance = rescale_up(position, pot.max_position, tapered_track.length(setting))
-  tapered_track.place_at(setting, curve, distance)
-}
-
-pub proof fn pointing_keeps_order(pot: Pot, a: Position, b: Position, setting: Setting) {
-  require a <= b <= pot.max_position
-  claim points_at(pot, a, setting) <= points_at(pot, b, setting)
-  claim if setting.curve is some(curve) {
-    place_of(pot, a, setting, curve) <= place_of(pot, b, setting, curve)
-  }
-
-  if setting.curve is some(curve) {
-    length = tapered_track.length(setting)
-    tapered_track.levels_keep_order(
-      setting,
-      curve,
-      rescale_up(a, pot.max_position, length),
-      rescale_up(b, pot.max_position, length),
-    )
-  } else {
-    last = track.last_cell(setting)
-    track.levels_keep_order(
-      setting,
-      rescale(a, pot.max_position, last),
-      rescale(b, pot.max_position, last),
-    )
-  }
-}
-
-// Where a parameter goes when its pot turns from pointing at one level to pointing at another.
-fn take_over(takeover: Takeover, setting: Setting, from: Level, to: Level) -> Level {
-  level = setting.level
-  if is_between(level, from, to) { return to }
-
-  match takeover {
-    :pickup => level
-    :glide => glide(level, from, to, setting.top)
-    :jump => to
-  }
-}
-
-fn glide(level: Level, from: Level, to: Level, top: Level) -> Level {
-  is_approaching = (to > from) == (level > from)
-
-  // Halving each level, and not their difference, lets the smallest turns add up.
-  if is_approaching { return (level + to / 2 - from / 2).clamp(0, top) }
-  (level + 2 * (to - from)).clamp(min(level, to), max(level, to))
-}
-
-// A glide goes on from its last place, if that still gives the value.
-fn resume_glide(curve: Curve, last: Place?, level: Level) -> Place {
-  require level <= curve.top
-  claim result <= curve.end() and curve.level_at(result) == level
-
-  if last is some(place) and place <= curve.end() and curve.level_at(place) == level {
-    return place
-  }
-
-  curve.place_of(level)
-}
-
-// Where a tapered value's place goes when its pot turns from one place to another. The value moves
-// on while the pot comes toward it, so passing where it started isn't enough to meet it.
-fn glide_along(curve: Curve, place: Place, from: Place, to: Place) -> Place {
-  require max(place, max(from, to)) <= curve.end()
-  claim result <= curve.end()
-  claim if to >= from { curve.level_at(result) >= curve.level_at(place) }
-  claim if to <= from { curve.level_at(result) <= curve.level_at(place) }
-  claim if curve.level_at(from) <= curve.level_at(place) {
-    curve.level_at(to) <= curve.level_at(result)
-  }
-
-  claim if curve.level_at(from) >= curve.level_at(place) {
-    curve.level_at(to) >= curve.level_at(result)
-  }
-
-  // The code keeps places in order, and this carries that over to their levels.
-  prove every a: Place {
-    every b: Place {
-      if a <= b <= curve.end() { curve.level_at(a) <= curve.level_at(b) }
-    }
-  } by {
-    // The order of places is the order of their levels.
-    never_falls(curve, a, b)
-  }
-
-  if curve.level_at(from) == curve.level_at(place) { return to }
-  if from == to { return place }
-
-  // Both of the pot's places were rounded up, so their difference can be short by nearly 1, which
-  // would send a tie down.
-  turn = to - from + 1
-  is_approaching = (to > from) == (place > from)
-  moved = place + if is_approaching { (turn + 1).floor_div(2) } else { 2 * turn }
-
-  // The value stays on its own side of the pot, and waits for it at an end.
-  if place > from { moved.clamp(to, curve.end()) } else { moved.clamp(0, to) }
-}

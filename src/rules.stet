@@ -2,7 +2,8 @@
 
 import ./board { Board, Change }
 import ./control { Control }
-import ./pot { Position, Pot, PotState, points_at }
+import ./pointing { points_at }
+import ./pot { Position, Pot, PotState }
 import ./setting { Setting }
 import ./spin { Spin }
 
