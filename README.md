@@ -183,7 +183,7 @@ Noise can still move a value in other cases, which NOTES.md lists.
 - Which declarations are accepted, and which `Problem` a refusal gives.
 - Reading degrees as an angle, and which value a pot points at between its ends. The proofs above take both as given.
 - That a taper has the shape that was declared: how close it is to the logarithm, its points, its ties, and where its notches lie.
-- That `drag` hands a dial its mode, and keeps its place from one move to the next. Coming back and moving a tenth as far are proved of the dial alone, and rely on that.
+- That `drag` hands a dial its mode, and remembers how far it has been turned from one move to the next. Coming back and moving a tenth as far are proved of the dial alone, and rely on that.
 - How far a dial moves its value, and that it comes back after several moves or in the middle of a drag.
 - The speed of a glide, and that a jump pot leaps.
 - Which small moves count as a turn while a pot isn't at rest.

@@ -138,13 +138,13 @@ pub fn Panel.select_bank(edit self, bank: Str) fails Problem {
     identical(self, old self)
   } else {
     every name, was in old @controls {
-      @controls.get(name) is some(now) and rules.is_settled(was, now)
+      @controls.get(name) is some(now) and rules.forgets_turn(was, now)
     }
   }
 
   if bank == @board.bank { return }
   @board.select(bank)
-  for _, edit control in @controls { control.settle() }
+  for _, edit control in @controls { control.forget_turn() }
 }
 
 pub fn Panel.is_in_fine_mode(self) -> Bool { @is_fine }
@@ -197,7 +197,7 @@ pub fn Panel.move_pot(edit self, knob: Str, position: Int) -> ignorable Change? 
       if was.pot.takeover is :pickup and not rules.turns_through(was, position, current) {
         result is none
       }
-    } else if was.position is some(from)
+    } else if was.marker is some(from)
         and (position - from).abs() > was.pot.jitter
         and not rules.is_as_left(was, position, current)
         and not rules.is_gliding_by_place(was, current) {
@@ -211,7 +211,7 @@ pub fn Panel.move_pot(edit self, knob: Str, position: Int) -> ignorable Change? 
     @board.setting_of(knob) is some(current)
       and approach.level == current.level
       and ((old self).pot(knob)?.approach_to(current)?.is_clockwise == approach.is_clockwise
-        or now.position is some(marker)
+        or now.marker is some(marker)
           and rules.is_short(now.pot, marker, current, approach.is_clockwise)
           and rules.is_short(now.pot, position, current, approach.is_clockwise))
   }
@@ -221,7 +221,7 @@ pub fn Panel.move_pot(edit self, knob: Str, position: Int) -> ignorable Change? 
       and old @controls.get(knob) is some(:pot(was))
       and (old @board).setting_of(knob) is some(current)
       and rules.reaches(was, position, current)
-      and was.position is some(from)
+      and was.marker is some(from)
       and (position - from).abs() > was.pot.jitter
       and not rules.is_as_left(was, position, current) {
     aim = points_at(was.pot, position, current)
@@ -232,7 +232,7 @@ pub fn Panel.move_pot(edit self, knob: Str, position: Int) -> ignorable Change? 
   // A first reading changes nothing, and nor does a reading of a pot at rest that could be jitter.
   // One that turns through the value can't be, since it's too far from an earlier one.
   claim if succeeds and old @controls.get(knob) is some(:pot(was)) {
-    if was.position is not some(from) {
+    if was.marker is not some(from) {
       result is none
     } else if (position - from).abs() <= was.pot.jitter
         and rules.is_at_rest(was, (old @board).setting_of(knob)?.level)
@@ -241,7 +241,7 @@ pub fn Panel.move_pot(edit self, knob: Str, position: Int) -> ignorable Change? 
       result is none
         and @controls.get(knob) is some(:pot(now))
         and now.heading is none
-        and (now.position == from or now.position == position)
+        and (now.marker == from or now.marker == position)
     }
   }
 
@@ -255,7 +255,7 @@ pub fn Panel.move_pot(edit self, knob: Str, position: Int) -> ignorable Change? 
     @controls.get(knob) is some(:pot(now))
       and now.pot == was.pot
       and now.reading == position
-      and now.position is some(kept)
+      and now.marker is some(kept)
       and (kept - position).abs() <= was.pot.jitter
   }
 
@@ -263,10 +263,10 @@ pub fn Panel.move_pot(edit self, knob: Str, position: Int) -> ignorable Change? 
   claim if succeeds
       and old @controls.get(knob) is some(:pot(was))
       and @controls.get(knob) is some(:pot(now)) {
-    if now.position == was.position {
-      now.rested_at == rules.left_at(was, (old @board).setting_of(knob)?.level)
+    if now.marker == was.marker {
+      now.left_at == rules.left_at(was, (old @board).setting_of(knob)?.level)
     } else {
-      now.rested_at is none
+      now.left_at is none
     }
   }
 
@@ -274,7 +274,7 @@ pub fn Panel.move_pot(edit self, knob: Str, position: Int) -> ignorable Change? 
   claim if succeeds
       and old @controls.get(knob) is some(:pot(was))
       and was.pot.takeover is not :jump {
-    rules.goes_with(position - (was.position else position), result)
+    rules.goes_with(position - (was.marker else position), result)
   }
 
   edit control = @controls.get(knob) else fail :unknown_knob(knob)
@@ -419,7 +419,7 @@ pub fn Panel.release(edit self, knob: Str) fails Problem {
   claim identical(@board, old @board)
   claim succeeds == (old @controls.get(knob) is some(:wheel(_) | :dial(_)))
   claim if succeeds {
-    rules.is_settled((old @controls)[knob], @controls[knob])
+    rules.forgets_turn((old @controls)[knob], @controls[knob])
       and rules.is_only_knob(old @controls, @controls, knob)
   } else {
     identical(self, old self)
@@ -427,5 +427,5 @@ pub fn Panel.release(edit self, knob: Str) fails Problem {
 
   edit control = @controls.get(knob) else fail :unknown_knob(knob)
   if control is :pot(_) | :encoder(_) { fail :wrong_kind(knob) }
-  control.settle()
+  control.forget_turn()
 }

@@ -40,7 +40,7 @@ pub type Event = reading(Position) | preset(Text, Int) | bank(Text)
 // The pot was last seen among the positions from `low` to `high`, which are within its jitter.
 spec fn rests_among(panel: Panel, knob: Str, low: Int, high: Int) -> Bool {
   panel.pot(knob) is some(state)
-    and state.position is some(position)
+    and state.marker is some(position)
     and low <= position <= high <= low + state.pot.jitter
 }
 
@@ -118,8 +118,8 @@ spec fn was_left_among(panel: Panel, knob: Str, low: Int, high: Int) -> Bool {
     and high <= low + state.pot.jitter
     and state.reading is some(reading)
     and low <= reading <= high
-    and state.position is some(marker)
-    and (low <= marker <= high or state.rested_at is some(rest) and low <= rest <= high)
+    and state.marker is some(marker)
+    and (low <= marker <= high or state.left_at is some(rest) and low <= rest <= high)
 }
 
 // However a pot was moved before its last reading, it leaves every value alone after a new bank,
@@ -241,7 +241,7 @@ pub fn a_pot_picks_up_what_it_turns_through(
 spec fn is_bound_to_pick_up(panel: Panel, turn: Turn) -> Bool {
   if not turn.is_on(panel) or not turn.starts_short() { return false }
   state = panel.pot(turn.knob) else return false
-  marker = state.position else return false
+  marker = state.marker else return false
   if state.approach is some(approach) {
     return approach.is_clockwise == turn.is_clockwise
       and approach.level == turn.setting.level
@@ -252,7 +252,7 @@ spec fn is_bound_to_pick_up(panel: Panel, turn: Turn) -> Bool {
   if turn.is_past(marker, turn.is_clockwise) { return false }
   if state.heading is some(heading) and heading.level != turn.setting.level { return false }
   if turn.progress(marker, end_of(turn.pot, turn.is_clockwise)) > turn.pot.jitter {
-    return turn.progress(marker, state.rested_at else marker) <= 0
+    return turn.progress(marker, state.left_at else marker) <= 0
   }
 
   state.heading?.is_clockwise == turn.is_clockwise
@@ -341,7 +341,7 @@ pub fn a_dial_comes_back(
 
   prove state.drag.swing_to(start) == -at_start.drag.swing_to(out)
   back = state.move(start, setting, is_fine)
-  prove state.place == at_start.place
+  prove state.offset == at_start.offset
   back == level
 }
 
@@ -396,5 +396,5 @@ pub fn a_fine_move_is_a_tenth(state: DialState, setting: Setting, near: Angle, f
 
   var fine = state, plain = state
   fine.move(far, setting, is_fine: true) == plain.move(near, setting, is_fine: false)
-    and fine.place == plain.place
+    and fine.offset == plain.offset
 }

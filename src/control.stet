@@ -24,12 +24,12 @@ pub fn Control.new(kind: Kind) -> Control {
 }
 
 // Keeps a turn that was meant for one parameter from carrying over to the next.
-pub fn Control.settle(edit self) {
+pub fn Control.forget_turn(edit self) {
   match edit self {
-    :pot(state) => state.stop()
-    :encoder(state) => state.spin.stop()
-    :wheel(state) => state.release()
-    :dial(state) => state.release()
+    :pot(state) => state.forget_turn()
+    :encoder(state) => state.spin.forget_turn()
+    :wheel(state) => state.forget_turn()
+    :dial(state) => state.forget_turn()
   }
 }
 
@@ -46,12 +46,12 @@ pub spec fn Control.kind(self) -> Kind {
 // It has had no input, so its next reading or angle is a first one, and its next click is slow.
 pub spec fn Control.is_untouched(self) -> Bool {
   match self {
-    :pot(state) => state.position is none and state.heading is none and state.approach is none
+    :pot(state) => state.marker is none and state.heading is none and state.approach is none
     :encoder(state) => state.spin.last is none
       and state.decoder.phase == state.decoder.rest
       and state.decoder.travel == 0
     :wheel(state) => state.drag.angle is none and state.carry == 0 and state.spin.last is none
-    :dial(state) => state.drag.angle is none and state.place is none
+    :dial(state) => state.drag.angle is none and state.offset is none
   }
 }
 

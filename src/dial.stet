@@ -24,15 +24,16 @@ pub data Dial {
 pub type DialState {
   pub readonly dial: Dial,
   pub readonly drag: Drag,
-  // Where the drag has got to along the track. A cell is as many of these units as the sweep has
-  // ticks, so nothing is rounded as moves add up, in either mode.
-  pub readonly place: i128? = none,
+  // Where the drag has got to along the track. Unlike a place, this includes notch widths. A cell
+  // is as many of these units as the sweep has ticks, so nothing is rounded as moves add up, in
+  // either mode.
+  pub readonly offset: i128? = none,
 }
   claim @drag.max_leap == @dial.max_leap
 
 pub fn DialState.new(dial: Dial) -> DialState { DialState { dial, drag: Drag(dial.max_leap) } }
 
-pub fn DialState.release(edit self) { self = DialState(@dial) }
+pub fn DialState.forget_turn(edit self) { self = DialState(@dial) }
 
 // Takes the pointer's angle, and returns the level that it asks for.
 pub fn DialState.move(edit self, to: Angle, setting: Setting, is_fine: Bool) -> Level {
@@ -40,18 +41,18 @@ pub fn DialState.move(edit self, to: Angle, setting: Setting, is_fine: Bool) -> 
 
   sweep = @dial.sweep else if setting.parameter.wraps { 360 } else { 270 }
   ruler = Ruler { setting, cell_size: sweep * ticks_per_degree }
-  from = ruler.resume(@place)
+  from = ruler.resume(@offset)
   swing = @drag.move(to)
-  place = ruler.slide(from, if is_fine { swing } else { swing * fine_ratio })
+  offset = ruler.slide(from, if is_fine { swing } else { swing * fine_ratio })
   proof if not setting.parameter.wraps {
-    places_keep_order(ruler, min(from, place), max(from, place))
+    offsets_keep_order(ruler, min(from, offset), max(from, offset))
   }
 
-  @place = place
-  ruler.level_at(place)
+  @offset = offset
+  ruler.level_at(offset)
 }
 
-// Measures places along a parameter's track. A cell's center is at a multiple of `cell_size`. On a
+// Measures offsets along a parameter's track. A cell's center is at a multiple of `cell_size`. On a
 // tapered track, each unit of distance is a cell.
 type Ruler { setting: read Setting, cell_size: Int where 1 <= it <= 1_000_000 * ticks_per_degree }
 
@@ -63,38 +64,38 @@ fn Ruler.gaps(self) -> i128 {
 
 fn Ruler.end(self) -> i128 { @gaps() * @cell_size }
 
-fn Ruler.cell_at(self, place: i128) -> Size {
-  require 0 <= place <= @end() and @setting.curve is none
+fn Ruler.cell_at(self, offset: i128) -> Size {
+  require 0 <= offset <= @end() and @setting.curve is none
   claim result <= @gaps()
 
-  Int((place + @cell_size / 2) / @cell_size)
+  Int((offset + @cell_size / 2) / @cell_size)
 }
 
-// How far along a tapered track a place is, rounded up.
-fn Ruler.distance_at(self, place: i128) -> i128 {
-  require 0 <= place <= @end()
+// How far along a tapered track an offset is, rounded up.
+fn Ruler.distance_at(self, offset: i128) -> i128 {
+  require 0 <= offset <= @end()
   claim 0 <= result <= @gaps()
 
-  (place + @cell_size - 1) / @cell_size
+  (offset + @cell_size - 1) / @cell_size
 }
 
-fn Ruler.level_at(self, place: i128) -> Level {
-  require 0 <= place <= @end()
+fn Ruler.level_at(self, offset: i128) -> Level {
+  require 0 <= offset <= @end()
 
   if @setting.curve is some(curve) {
-    return curve.level_at(tapered_track.place_at(@setting, curve, @distance_at(place)))
+    return curve.level_at(tapered_track.place_at(@setting, curve, @distance_at(offset)))
   }
 
-  cell = @cell_at(place)
+  cell = @cell_at(offset)
   track.level_at(@setting, if cell > track.last_cell(@setting) { 0 } else { cell })
 }
 
-// A drag goes on from its last place, unless something else has changed the value since.
+// A drag goes on from its last offset, unless something else has changed the value since.
 fn Ruler.resume(self, last: i128?) -> i128 {
   claim 0 <= result <= @end() and @level_at(result) == @setting.level
 
-  if last is some(place) and 0 <= place <= @end() and @level_at(place) == @setting.level {
-    return place
+  if last is some(offset) and 0 <= offset <= @end() and @level_at(offset) == @setting.level {
+    return offset
   }
 
   if @setting.curve is some(curve) {
@@ -117,7 +118,7 @@ fn Ruler.slide(self, from: i128, ticks: Ticks) -> i128 {
   if @setting.parameter.wraps { (to % @end() + @end()) % @end() } else { min(max(to, 0), @end()) }
 }
 
-proof fn places_keep_order(ruler: Ruler, a: i128, b: i128) {
+proof fn offsets_keep_order(ruler: Ruler, a: i128, b: i128) {
   require not ruler.setting.parameter.wraps and 0 <= a <= b <= ruler.end()
   claim ruler.level_at(a) <= ruler.level_at(b)
 

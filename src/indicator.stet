@@ -17,7 +17,7 @@ pub data Indicator {
   value: Int,
   // The value's place along its taper, from 0 to 1.
   fraction: F64,
-  // Where the knob itself points, on the same scale, for drawing a marker.
+  // Where the knob itself points, on the same scale. For a pot, this goes by its marker.
   knob_fraction: F64?,
   hint: Hint,
   is_on_notch: Bool,

@@ -46,46 +46,46 @@ fn Pot.is_jitter(self, from: Position, to: Position) -> Bool { (to - from).abs()
 // value, however the value or the bank last changed.
 pub type PotState {
   pub readonly pot: Pot,
-  // The marker that moves are measured from. This is none until the first reading.
-  pub readonly position: Position? = none,
+  // The position that moves are measured from. This is none until the first reading.
+  pub readonly marker: Position? = none,
   pub readonly heading: Heading? = none,
   // The last reading. The marker lags behind it after a move that was small enough to be jitter.
   pub readonly reading: Position? = none,
   // The last reading before the pot was put at rest, or none if the marker has moved since.
-  pub readonly rested_at: Position? = none,
+  pub readonly left_at: Position? = none,
   pub readonly approach: Approach? = none,
 }
-  where max(position else 0, max(reading else 0, rested_at else 0)) <= pot.max_position
+  where max(marker else 0, max(reading else 0, left_at else 0)) <= pot.max_position
     and (approach?.from else 0) <= pot.max_position
-  claim @heading is none or @rested_at is none and @approach is none
-  claim @is_near(@reading) and @is_near(@rested_at)
+  claim @heading is none or @left_at is none and @approach is none
+  claim @is_near(@reading) and @is_near(@left_at)
 
   // An approach never asks for a turn that the pot can't make.
   claim if @approach is some(approach) {
-    @pot.takeover is :pickup and @position != end_of(@pot, approach.is_clockwise)
+    @pot.takeover is :pickup and @marker != end_of(@pot, approach.is_clockwise)
   }
 
 // If the position is known, it's within the jitter of the marker.
 spec fn PotState.is_near(self, position: Position?) -> Bool {
   known = position else return true
-  @position is some(marker) and (known - marker).abs() <= @pot.jitter
+  @marker is some(marker) and (known - marker).abs() <= @pot.jitter
 }
 
 pub fn PotState.new(pot: Pot) -> PotState { PotState { pot } }
 
 // Treats the pot as being at rest.
-pub fn PotState.stop(edit self) {
+pub fn PotState.forget_turn(edit self) {
   @heading = none
-  @rested_at = @reading
+  @left_at = @reading
   @approach = none
 }
 
 fn PotState.mark(edit self, position: Position) {
   require position <= @pot.max_position
 
-  @position = position
+  @marker = position
   @reading = position
-  @rested_at = none
+  @left_at = none
   @approach = none
 }
 
@@ -94,13 +94,13 @@ fn PotState.mark(edit self, position: Position) {
 pub fn PotState.move(edit self, to: Position, setting: read Setting?) -> Level? {
   require to <= @pot.max_position
   claim if result is some(level) and setting is some(current) and @pot.takeover is not :jump {
-    current.goes_with(to - (old @position else to), level)
+    current.goes_with(to - (old @marker else to), level)
   }
 
-  if @heading is some(heading) and heading.level != setting?.level { @stop() }
+  if @heading is some(heading) and heading.level != setting?.level { @forget_turn() }
   if @approach?.level != setting?.level { @approach = none }
 
-  from = @position else {
+  from = @marker else {
     @mark(to)
     @heading = setting.map(current => Heading { is_clockwise: none, level: current.level })
     return none
@@ -121,7 +121,7 @@ pub fn PotState.move(edit self, to: Position, setting: read Setting?) -> Level? 
 
   // The rest of this move was made before the pot came to rest, so only the marker catches up. A
   // pot that's in step keeps its hold on the value, and one that's approaching it goes on.
-  if @rested_at is some(rest)
+  if @left_at is some(rest)
       and @pot.is_jitter(rest, to)
       and @reading is some(last)
       and @pot.is_jitter(last, to)
@@ -158,9 +158,9 @@ pub fn PotState.move(edit self, to: Position, setting: read Setting?) -> Level? 
 // Takes a reading for jitter. An end is remembered even so, or a hint could ask for a turn that the
 // pot can't make.
 fn PotState.ignore(edit self, to: Position) {
-  require to <= @pot.max_position and @position is some(marker) and @pot.is_jitter(marker, to)
+  require to <= @pot.max_position and @marker is some(marker) and @pot.is_jitter(marker, to)
 
-  if @pot.is_end(to) and @position != to { return @mark(to) }
+  if @pot.is_end(to) and @marker != to { return @mark(to) }
 
   @reading = to
   if edit @approach is some(approach) {
@@ -175,7 +175,7 @@ fn PotState.ignore(edit self, to: Position) {
 // Begins an approach if the marker and the reading are both short of the value, and the marker may
 // yet catch up that way. It can't if every position beyond it is within its jitter.
 fn PotState.begin_approach(edit self, setting: Setting) {
-  (some(marker), some(reading), some(rest)) = (@position, @reading, @rested_at) else return
+  (some(marker), some(reading), some(rest)) = (@marker, @reading, @left_at) else return
   is_clockwise = rest > marker
   end = end_of(@pot, is_clockwise)
   if @pot.takeover is not :pickup or rest == marker or @pot.is_jitter(marker, end) { return }
@@ -229,4 +229,4 @@ pub fn PotState.approach_to(self, setting: Setting) -> Approach? {
 }
 
 // The level that the pot points at, or none before its first reading.
-pub fn PotState.aim(self, setting: Setting) -> Level? { points_at(@pot, try @position, setting) }
+pub fn PotState.aim(self, setting: Setting) -> Level? { points_at(@pot, try @marker, setting) }

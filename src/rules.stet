@@ -36,18 +36,18 @@ pub spec fn is_only_knob(before: Map<Text, Control>, after: Map<Text, Control>, 
 }
 
 // Nothing is left of a turn or a drag, but a pot or an encoder's shaft is still where it was.
-pub spec fn is_settled(before: Control, after: Control) -> Bool {
+pub spec fn forgets_turn(before: Control, after: Control) -> Bool {
   match after {
     :pot(now) => now.heading is none
       and now.approach is none
       and before is :pot(was)
-      and now.position == was.position
+      and now.marker == was.marker
       and now.reading == was.reading
-      and now.rested_at == was.reading
+      and now.left_at == was.reading
     :encoder(now) =>
       now.spin.last is none and before is :encoder(was) and now.decoder == was.decoder
     :wheel(now) => now.drag.angle is none and now.carry == 0 and now.spin.last is none
-    :dial(now) => now.drag.angle is none and now.place is none
+    :dial(now) => now.drag.angle is none and now.offset is none
   }
 }
 
@@ -98,7 +98,7 @@ pub spec fn is_at_rest(state: PotState, level: Int?) -> Bool {
 
 // Where a pot was left, if it's at rest and its marker hasn't moved since.
 pub spec fn left_at(state: PotState, level: Int?) -> Position? {
-  heading = state.heading else return state.rested_at
+  heading = state.heading else return state.left_at
   if level == heading.level { none } else { state.reading }
 }
 

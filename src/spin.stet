@@ -37,7 +37,7 @@ pub type Spin {
 pub fn Spin.new(acceleration: Acceleration) -> Spin { Spin { acceleration } }
 
 // Makes the next click a slow one.
-pub fn Spin.stop(edit self) { @last = none }
+pub fn Spin.forget_turn(edit self) { @last = none }
 
 // Takes clicks that arrived together, and returns the level that they ask for.
 pub fn Spin.turn(

@@ -26,7 +26,7 @@ pub fn WheelState.new(wheel: Wheel) -> WheelState {
   WheelState { wheel, drag: Drag(wheel.max_leap), spin: Spin(wheel.acceleration) }
 }
 
-pub fn WheelState.release(edit self) { self = WheelState(@wheel) }
+pub fn WheelState.forget_turn(edit self) { self = WheelState(@wheel) }
 
 // Takes the pointer's angle, and returns the level that it asks for.
 pub fn WheelState.move(

@@ -65,7 +65,7 @@ test "a release or a new bank makes a wheel's next click slow" {
   expect circle(edit panel, [0.0, 15.0, 30.0], 0s) == [86, 87, 92]
 }
 
-test "a release or a new bank forgets a dial's place within a step" {
+test "a release or a new bank forgets a dial's part of a step" {
   var panel = dial(percent, sweep: 1000)
   expect circle(edit panel, [0.0, 4.0]) == [80, 80]
   interrupt(edit panel, is_release: each(true, false))

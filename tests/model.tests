@@ -209,7 +209,7 @@ type Model {
   angles: [Int; 2] = [0; 2],
   // These are in degrees, from the wheel's last click and from the dial's low end.
   wheel_turned: Int = 0,
-  dial_place: Int? = none,
+  dial_offset: Int? = none,
 }
 
 fn Model.target(self, knob: Str) -> Name? {
@@ -431,7 +431,7 @@ fn Model.lift(edit self, touch: Touch) {
       @wheel_turned = 0
       _ = @last_clicks.swap_remove("wheel")
     }
-    :dial => @dial_place = none
+    :dial => @dial_offset = none
   }
 }
 
@@ -454,11 +454,11 @@ fn Model.circle(edit self, touch: Touch, degrees: Int) {
 fn Model.turn_dial(edit self, name: Name, degrees: Int) {
   travel = @travel(name)
   value = @values[Int(name)]
-  var place = 30 * (travel.count(n => n < value) + (travel.count(n => n == value) - 1) / 2)
-  if @dial_place is some(last) and travel[(last + 15) / 30] == value { place = last }
-  place = (place + degrees).clamp(0, 30 * @setup.max_position())
-  @dial_place = place
-  @values[Int(name)] = travel[(place + 15) / 30]
+  var offset = 30 * (travel.count(n => n < value) + (travel.count(n => n == value) - 1) / 2)
+  if @dial_offset is some(last) and travel[(last + 15) / 30] == value { offset = last }
+  offset = (offset + degrees).clamp(0, 30 * @setup.max_position())
+  @dial_offset = offset
+  @values[Int(name)] = travel[(offset + 15) / 30]
 }
 
 fn Model.hint(self, fader: Fader) -> Hint? {
