@@ -172,8 +172,9 @@ pub fn Panel.show(self, knob: Str, lights: Size = 0) -> Indicator? fails Problem
 
   control = @controls.get(knob) else fail :unknown_knob(knob)
   current = try @board.setting_of(knob)
-  :pot(state) = control else return indicator_for(current, current.level, none, lights)
-  indicator_for(current, state.aim(current), state.approach_to(current), lights)
+  :pot(state) = control else return indicator_for(current, current.level, :in_step, lights)
+  aim = state.aim(current)
+  indicator_for(current, aim, state.hint(current, aim), lights)
 }
 
 // Takes a pot's absolute position. The first reading only says where the pot is.

@@ -1,6 +1,5 @@
 // What to show on or beside a knob.
 
-import ./pot { Approach }
 import ./rescale { rescale }
 import ./setting { Level, Setting }
 
@@ -26,12 +25,7 @@ pub data Indicator {
 }
 
 // `aim` is the level that the knob points at, if that's known.
-pub fn indicator_for(
-  setting: Setting,
-  aim: Level?,
-  approach: Approach?,
-  lights: Size,
-) -> Indicator {
+pub fn indicator_for(setting: Setting, aim: Level?, hint: Hint, lights: Size) -> Indicator {
   require (aim else 0) <= setting.top
 
   Indicator {
@@ -39,7 +33,7 @@ pub fn indicator_for(
     value: setting.value(),
     fraction: fraction_of(setting, setting.level),
     knob_fraction: aim.map(level => fraction_of(setting, level)),
-    hint: hint_for(setting.level, aim, approach),
+    hint,
     is_on_notch: setting.notches.has(setting.level),
     ring: ring(setting, lights),
   }
@@ -50,14 +44,6 @@ fn fraction_of(setting: Setting, level: Level) -> F64 {
 
   curve = setting.curve else return F64(level) / F64(setting.top)
   curve.fraction_of(level)
-}
-
-// A turn that has been asked for is asked for until it picks the value up.
-fn hint_for(level: Level, aim: Level?, approach: Approach?) -> Hint {
-  pointed = aim else return :unknown
-  if pointed == level { return :in_step }
-  is_clockwise = approach?.is_clockwise else (pointed < level)
-  if is_clockwise { :turn_clockwise } else { :turn_counterclockwise }
 }
 
 fn ring(setting: Setting, lights: Size) -> List<Bool> {

@@ -1,6 +1,7 @@
 // A knob or a fader that has two ends, and reports its absolute position.
 
 import ./curve { Place }
+import ./indicator { Hint }
 import ./pointing { place_of, pointing_keeps_order, points_at }
 import ./setting { Level, Setting }
 import ./takeover { Takeover, glide_along, is_between, resume_glide, take_over }
@@ -230,3 +231,15 @@ pub fn PotState.approach_to(self, setting: Setting) -> Approach? {
 
 // The level that the pot points at, or none before its first reading.
 pub fn PotState.aim(self, setting: Setting) -> Level? { points_at(@pot, try @marker, setting) }
+
+// Which way to turn the pot. The caller passes in its aim, which is slow to find with many notches.
+pub fn PotState.hint(self, setting: Setting, aim: Level?) -> Hint {
+  proved require aim == @aim(setting)
+
+  pointed = aim else return :unknown
+  if pointed == setting.level { return :in_step }
+
+  // A turn that has been asked for is asked for until it picks the value up.
+  is_clockwise = @approach_to(setting)?.is_clockwise else (pointed < setting.level)
+  if is_clockwise { :turn_clockwise } else { :turn_counterclockwise }
+}
