@@ -16,9 +16,8 @@ pub data Pot {
   jitter: Position = 0,
 } where max_position > 0
 
-// Which way a pot last moved, and the level that it left its parameter at. Once something else has
-// changed that level, the pot counts as being at rest, so that jitter can't undo a preset. The way
-// is none after a first reading, which may have come from a hand that's already turning the pot.
+// Which way a pot last moved, and the level that it left its parameter at. The way is none after a
+// first reading, which may have come from a hand that's already turning the pot.
 pub data Heading {
   is_clockwise: Bool?,
   level: Level,
@@ -43,15 +42,19 @@ fn Pot.is_end(self, position: Position) -> Bool { position == 0 or position == @
 
 fn Pot.is_jitter(self, from: Position, to: Position) -> Bool { (to - from).abs() <= @jitter }
 
-// There's no "picked up" flag that could go stale. A pot is in step exactly when it points at the
-// value, however the value or the bank last changed.
+// A pot is in step exactly when its marker points at the value, so that's worked out and not
+// stored.
+//
+// The heading and the approach can go stale, since a pot isn't told when something else changes its
+// value. So each holds the level that it's about, and the next reading drops it if that differs.
 pub type PotState {
   pub readonly pot: Pot,
   // The position that moves are measured from. This is none until the first reading.
   pub readonly marker: Position? = none,
-  pub readonly heading: Heading? = none,
-  // The last reading. The marker lags behind it after a move that was small enough to be jitter.
+  // The last reading. The marker lags behind it after a move that was taken for noise.
   pub readonly reading: Position? = none,
+  // This is none while the pot is at rest, and the next two are none while it isn't.
+  pub readonly heading: Heading? = none,
   // The last reading before the pot was put at rest, or none if the marker has moved since.
   pub readonly left_at: Position? = none,
   pub readonly approach: Approach? = none,
@@ -74,19 +77,10 @@ spec fn PotState.is_near(self, position: Position?) -> Bool {
 
 pub fn PotState.new(pot: Pot) -> PotState { PotState { pot } }
 
-// Treats the pot as being at rest.
+// Puts the pot at rest.
 pub fn PotState.forget_turn(edit self) {
   @heading = none
   @left_at = @reading
-  @approach = none
-}
-
-fn PotState.mark(edit self, position: Position) {
-  require position <= @pot.max_position
-
-  @marker = position
-  @reading = position
-  @left_at = none
   @approach = none
 }
 
@@ -98,92 +92,143 @@ pub fn PotState.move(edit self, to: Position, setting: read Setting?) -> Level? 
     current.goes_with(to - (old @marker else to), level)
   }
 
+  // A preset puts the pot at rest before the reading is judged, so that noise can't undo it.
   if @heading is some(heading) and heading.level != setting?.level { @forget_turn() }
-  if @approach?.level != setting?.level { @approach = none }
 
+  // A first reading has nothing to be measured from, so it only says where the pot is.
   from = @marker else {
-    @mark(to)
-    @heading = setting.map(current => Heading { is_clockwise: none, level: current.level })
+    @start_from(to, setting.map(current => Heading { is_clockwise: none, level: current.level }))
     return none
   }
 
+  // A pickup that's due comes before noise and turns, since either would miss it. The reading
+  // may be close enough to the marker to be noise, and the marker may be past the value already.
   if setting is some(current) and @completes_approach(from, to, current) {
-    @mark(to)
     level = points_at(@pot, to, current)
-    @heading = Heading { is_clockwise: to > from, level }
+    @start_from(to, Heading { is_clockwise: to > from, level })
     return level
   }
 
-  if from == to or @pot.is_jitter(from, to) and not @is_on_its_way(from, to, setting) {
-    @ignore(to)
-    if @approach is none and setting is some(current) { @begin_approach(current) }
+  if @is_noise_at_marker(from, to, setting) or @is_noise_where_left(to, setting) {
+    @follow_noise(from, to, setting)
     return none
   }
 
-  // The rest of this move was made before the pot came to rest, so only the marker catches up. A
-  // pot that's in step keeps its hold on the value, and one that's approaching it goes on.
-  if @left_at is some(rest)
-      and @pot.is_jitter(rest, to)
-      and @reading is some(last)
-      and @pot.is_jitter(last, to)
-      and not (setting is some(current) and @aim(current) == current.level) {
-    approach = @approach
-    @mark(rest)
-    @approach = approach
-    @ignore(to)
-    return none
-  }
+  // Anything else is a turn.
+  @start_from(to, setting.map(current => @heading_after_turn(from, to, current)))
+  @heading?.level
+}
 
-  @mark(to)
-  current = try setting
-  proof pointing_keeps_order(@pot, min(from, to), max(from, to), current)
-  if @pot.takeover is :glide and current.curve is some(curve) {
+// Puts the marker at a reading, and forgets all that came before. Assigning a whole new state would
+// be shorter, but it makes every reading slower.
+fn PotState.start_from(edit self, reading: Position, heading: Heading?) {
+  require reading <= @pot.max_position
+
+  @marker = reading
+  @reading = reading
+  @heading = heading
+  @left_at = none
+  @approach = none
+}
+
+// The way that a turn went, and where the pot's takeover puts the value.
+fn PotState.heading_after_turn(self, from: Position, to: Position, setting: Setting) -> Heading {
+  require from <= @pot.max_position and to <= @pot.max_position
+
+  proof pointing_keeps_order(@pot, min(from, to), max(from, to), setting)
+  is_clockwise = to > from
+  if @pot.takeover is :glide and setting.curve is some(curve) {
     place = glide_along(
       curve,
-      resume_glide(curve, @heading?.place, current.level),
-      place_of(@pot, from, current, curve),
-      place_of(@pot, to, current, curve),
+      resume_glide(curve, @heading?.place, setting.level),
+      place_of(@pot, from, setting, curve),
+      place_of(@pot, to, setting, curve),
     )
 
-    level = curve.level_at(place)
-    @heading = Heading { is_clockwise: to > from, level, place }
-    return level
+    return Heading { is_clockwise, level: curve.level_at(place), place }
   }
 
   level =
-    take_over(@pot.takeover, current, points_at(@pot, from, current), points_at(@pot, to, current))
-  @heading = Heading { is_clockwise: to > from, level }
-  level
+    take_over(@pot.takeover, setting, points_at(@pot, from, setting), points_at(@pot, to, setting))
+  Heading { is_clockwise, level }
 }
 
-// Takes a reading for jitter. An end is remembered even so, or a hint could ask for a turn that the
-// pot can't make.
-fn PotState.ignore(edit self, to: Position) {
-  require to <= @pot.max_position and @marker is some(marker) and @pot.is_jitter(marker, to)
+// A reading that's within the jitter of the marker is noise, unless it goes on the way that the pot
+// was heading. So a steady turn keeps its full resolution, and reaches the end.
+fn PotState.is_noise_at_marker(
+  self,
+  marker: Position,
+  to: Position,
+  setting: read Setting?,
+) -> Bool {
+  require marker <= @pot.max_position and to <= @pot.max_position
 
-  if @pot.is_end(to) and @marker != to { return @mark(to) }
+  if to == marker { return true }
+  if not @pot.is_jitter(marker, to) { return false }
+  heading = @heading else return true
+  if heading.is_clockwise is some(is_clockwise) { return is_clockwise != (to > marker) }
 
+  // With no way known, it's only a turn if it takes along a value that lies before an end.
+  current = setting else return true
+  not (@pot.is_end(to)
+    and is_between(current.level, points_at(@pot, marker, current), points_at(@pot, to, current)))
+}
+
+// A marker that lags can make noise look like a turn, although the pot is still where it was left.
+// A pot that's in step takes it for one even so, or noise alone could put it out of step.
+fn PotState.is_noise_where_left(self, to: Position, setting: read Setting?) -> Bool {
+  (some(left_at), some(last)) = (@left_at, @reading) else return false
+  @pot.is_jitter(left_at, to)
+    and @pot.is_jitter(last, to)
+    and not (setting is some(current) and @aim(current) == current.level)
+}
+
+// Noise changes no value, but it can move the marker, and begin or lengthen an approach.
+fn PotState.follow_noise(edit self, marker: Position, to: Position, setting: read Setting?) {
+  require to <= @pot.max_position
+  proved require @marker == marker
+    and (@pot.is_jitter(marker, to) or @left_at is some(left_at) and @pot.is_jitter(left_at, to))
+
+  // The marker goes to an end, or a hint could ask for a turn that the pot can't make.
+  if @pot.is_end(to) and to != marker { return @start_from(to, @heading) }
+
+  // It catches up with where the pot was left, once a reading shows that it lags.
+  if not @pot.is_jitter(marker, to) { @marker = @left_at.take() }
   @reading = to
-  if edit @approach is some(approach) {
-    approach.from = if approach.is_clockwise {
-      min(approach.from, to)
-    } else {
-      max(approach.from, to)
-    }
-  }
+  @approach = @approach_after(to, setting)
 }
 
-// Begins an approach if the marker and the reading are both short of the value, and the marker may
-// yet catch up that way. It can't if every position beyond it is within its jitter.
-fn PotState.begin_approach(edit self, setting: Setting) {
-  (some(marker), some(reading), some(rest)) = (@marker, @reading, @left_at) else return
-  is_clockwise = rest > marker
-  end = end_of(@pot, is_clockwise)
-  if @pot.takeover is not :pickup or rest == marker or @pot.is_jitter(marker, end) { return }
+// An approach goes on through noise for as long as the value stays. Otherwise a new one may begin.
+fn PotState.approach_after(self, reading: Position, setting: read Setting?) -> Approach? {
+  require reading <= @pot.max_position
 
-  if is_beyond(setting.level, points_at(@pot, marker, setting), is_clockwise)
-      and is_beyond(setting.level, points_at(@pot, reading, setting), is_clockwise) {
-    @approach = Approach { is_clockwise, level: setting.level, from: reading }
+  current = try setting
+  approach = @approach_to(current) else return @new_approach(reading, current)
+  if is_beyond(approach.from, reading, approach.is_clockwise) {
+    return Approach { ..approach, from: reading }
+  }
+
+  approach
+}
+
+// An approach begins if the marker and the reading are both short of the value, and the marker may
+// yet catch up that way. It can't if every position beyond it is within its jitter.
+fn PotState.new_approach(self, reading: Position, setting: Setting) -> Approach? {
+  require reading <= @pot.max_position
+
+  (some(marker), some(left_at)) = (@marker, @left_at) else return none
+  is_clockwise = left_at > marker
+  end = end_of(@pot, is_clockwise)
+  if @pot.takeover is not :pickup or left_at == marker or @pot.is_jitter(marker, end) {
+    return none
+  }
+
+  is_short = is_beyond(setting.level, points_at(@pot, marker, setting), is_clockwise)
+    and is_beyond(setting.level, points_at(@pot, reading, setting), is_clockwise)
+  if is_short {
+    Approach { is_clockwise, level: setting.level, from: reading }
+  } else {
+    none
   }
 }
 
@@ -192,7 +237,7 @@ fn PotState.begin_approach(edit self, setting: Setting) {
 fn PotState.completes_approach(self, marker: Position, to: Position, setting: Setting) -> Bool {
   require to <= @pot.max_position
 
-  approach = @approach else return false
+  approach = @approach_to(setting) else return false
   is_onward = if approach.is_clockwise {
     to > marker and to - approach.from > @pot.jitter
   } else {
@@ -206,22 +251,9 @@ fn PotState.completes_approach(self, marker: Position, to: Position, setting: Se
   is_beyond(points_at(@pot, at_least, setting), setting.level, approach.is_clockwise)
 }
 
-// Whether a move that's small enough to be jitter is taken for a turn, so that a steady turn keeps
-// its full resolution and reaches the end.
-fn PotState.is_on_its_way(self, from: Position, to: Position, setting: read Setting?) -> Bool {
-  require from <= @pot.max_position and to <= @pot.max_position
-
-  heading = @heading else return false
-  if heading.is_clockwise is some(is_clockwise) { return is_clockwise == (to > from) }
-
-  // With no way known, it only takes along a value that lies between it and the end.
-  current = setting else return false
-  @pot.is_end(to)
-    and is_between(current.level, points_at(@pot, from, current), points_at(@pot, to, current))
-}
-
-fn is_beyond(level: Level, other: Level, is_clockwise: Bool) -> Bool {
-  if is_clockwise { level > other } else { level < other }
+// Compares two levels, or two positions.
+fn is_beyond(this: Int, that: Int, is_clockwise: Bool) -> Bool {
+  if is_clockwise { this > that } else { this < that }
 }
 
 // The turn that the hint has asked for, unless the value has changed since.
