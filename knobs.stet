@@ -10,8 +10,8 @@ import ./src/dial
 import ./src/drag { angle_of }
 import ./src/encoder
 import ./src/indicator { indicator_for }
-import ./src/pointing { points_at }
 import ./src/pot
+import ./src/pot_rules { PotMove }
 import ./src/problem
 import ./src/quadrature
 import ./src/rules
@@ -78,6 +78,26 @@ internal spec fn Panel.is_in_step(self, knob: Str) -> Bool {
   @pot(knob) is some(state)
     and @board.setting_of(knob) is some(current)
     and state.aim(current) == current.level
+}
+
+// A call of `move_pot` that took the panel from one state to the other.
+spec fn pot_move(
+  before: Panel,
+  after: Panel,
+  knob: Str,
+  position: Position,
+  change: Change?,
+) -> PotMove {
+  require before.pot(knob) is not none and after.pot(knob) is not none
+
+  PotMove {
+    was: before.pot(knob) else never,
+    now: after.pot(knob) else never,
+    before: before.setting_of(knob),
+    after: after.setting_of(knob),
+    position,
+    change,
+  }
 }
 
 // The first bank starts out selected, and fine mode starts off.
@@ -189,93 +209,34 @@ pub fn Panel.move_pot(edit self, knob: Str, position: Int) -> ignorable Change? 
   claim succeeds
     == (old @controls.get(knob) is some(:pot(was)) and 0 <= position <= was.pot.max_position)
 
-  // In pickup mode, a knob does nothing until it reaches or crosses the value. Then it takes over.
-  // So does any other pot, unless it's gliding after a tapered value, which moves on ahead of it.
-  claim if succeeds
-      and old @controls.get(knob) is some(:pot(was))
-      and (old @board).setting_of(knob) is some(current) {
-    if not rules.reaches(was, position, current) {
-      if was.pot.takeover is :pickup and not rules.turns_through(was, position, current) {
-        result is none
-      }
-    } else if was.marker is some(from)
-        and (position - from).abs() > was.pot.jitter
-        and not rules.is_as_left(was, position, current)
-        and not rules.is_gliding_by_place(was, current) {
-      @board.setting_of(knob)?.level == points_at(was.pot, position, current)
-    }
+  // In pickup mode, a knob does nothing until it reaches or crosses the value.
+  claim if succeeds {
+    pot_move(old self, self, knob, position, result).waits_for_pickup()
   }
 
-  // An approach only begins when both the marker and a reading are short of the value, and it ends
-  // if that changes. So a pot that turns through the value has really crossed it.
-  claim if succeeds and @pot(knob) is some(now) and now.approach is some(approach) {
-    @board.setting_of(knob) is some(current)
-      and approach.level == current.level
-      and ((old self).pot(knob)?.approach_to(current)?.is_clockwise == approach.is_clockwise
-        or now.marker is some(marker)
-          and rules.is_short(now.pot, marker, current, approach.is_clockwise)
-          and rules.is_short(now.pot, position, current, approach.is_clockwise))
-  }
-
-  // A turn never leaves behind a value that it has reached or crossed, even in such a glide.
-  claim if succeeds
-      and old @controls.get(knob) is some(:pot(was))
-      and (old @board).setting_of(knob) is some(current)
-      and rules.reaches(was, position, current)
-      and was.marker is some(from)
-      and (position - from).abs() > was.pot.jitter
-      and not rules.is_as_left(was, position, current) {
-    aim = points_at(was.pot, position, current)
-    @board.setting_of(knob) is some(now)
-      and if position > from { now.level >= aim } else { now.level <= aim }
-  }
-
-  // A first reading changes nothing, and nor does a reading of a pot at rest that could be jitter.
-  // One that turns through the value can't be, since it's too far from an earlier one.
-  claim if succeeds and old @controls.get(knob) is some(:pot(was)) {
-    if was.marker is not some(from) {
-      result is none
-    } else if (position - from).abs() <= was.pot.jitter
-        and rules.is_at_rest(was, (old @board).setting_of(knob)?.level)
-        and not ((old @board).setting_of(knob) is some(current)
-          and rules.turns_through(was, position, current)) {
-      result is none
-        and @controls.get(knob) is some(:pot(now))
-        and now.heading is none
-        and (now.marker == from or now.marker == position)
-    }
-  }
-
-  // Any later change to the value puts the pot at rest.
-  claim if succeeds and @controls.get(knob) is some(:pot(now)) and now.heading is some(heading) {
-    @board.setting_of(knob)?.level == heading.level
-  }
-
-  // The next move is judged from this position, unless it could be jitter.
-  claim if succeeds and old @controls.get(knob) is some(:pot(was)) {
-    @controls.get(knob) is some(:pot(now))
-      and now.pot == was.pot
-      and now.reading == position
-      and now.marker is some(kept)
-      and (kept - position).abs() <= was.pot.jitter
-  }
-
-  // A pot keeps the place where it was left for just as long as its marker stays.
-  claim if succeeds
-      and old @controls.get(knob) is some(:pot(was))
-      and @controls.get(knob) is some(:pot(now)) {
-    if now.marker == was.marker {
-      now.left_at == rules.left_at(was, (old @board).setting_of(knob)?.level)
-    } else {
-      now.left_at is none
-    }
+  // In any mode, a turn that reaches or crosses the value, and can't be noise, takes it to where
+  // the pot points. A tapered value that's gliding may move on ahead, but it's never left behind.
+  claim if succeeds {
+    pot_move(old self, self, knob, position, result).takes_over()
   }
 
   // Unless it's told to jump, a value never moves against the hand that turns it.
-  claim if succeeds
-      and old @controls.get(knob) is some(:pot(was))
-      and was.pot.takeover is not :jump {
-    rules.goes_with(position - (was.marker else position), result)
+  claim if succeeds {
+    pot_move(old self, self, knob, position, result).goes_with_the_hand()
+  }
+
+  // A first reading changes nothing, and nor does a reading of a pot at rest that could be noise.
+  claim if succeeds {
+    pot_move(old self, self, knob, position, result).ignores_a_first_reading()
+  }
+
+  claim if succeeds {
+    pot_move(old self, self, knob, position, result).ignores_noise_at_rest()
+  }
+
+  // This one only keeps track of state, so that the rules above hold from one call to the next.
+  claim if succeeds {
+    pot_move(old self, self, knob, position, result).keeps_track()
   }
 
   edit control = @controls.get(knob) else fail :unknown_knob(knob)

@@ -1,9 +1,8 @@
-// The terms that a panel's claims are written in. None of this is compiled.
+// The terms that a panel's claims are written in, apart from those in pot_rules.stet. None of this
+// is compiled.
 
 import ./board { Board, Change }
 import ./control { Control }
-import ./pointing { points_at }
-import ./pot { Position, Pot, PotState }
 import ./setting { Setting }
 import ./spin { Spin }
 
@@ -55,61 +54,6 @@ pub spec fn forgets_turn(before: Control, after: Control) -> Bool {
 pub spec fn goes_with(direction: Int, change: Change?) -> Bool {
   reported = change else return true
   if reported.to > reported.from { direction > 0 } else { direction < 0 }
-}
-
-// On its way to a position, the pot points at the value or passes it.
-pub spec fn reaches(state: PotState, position: Position, setting: Setting) -> Bool {
-  from = state.aim(setting) else return false
-  to = points_at(state.pot, position, setting)
-  from <= setting.level <= to or to <= setting.level <= from
-}
-
-// Going this way, the pot hasn't got to the value at this position.
-pub spec fn is_short(pot: Pot, position: Int, setting: Setting, is_clockwise: Bool) -> Bool {
-  if not 0 <= position <= pot.max_position { return false }
-  aim = points_at(pot, position, setting)
-  if is_clockwise { aim < setting.level } else { aim > setting.level }
-}
-
-// The pot read short of this value, and is now past it by more than its jitter. Or it's past it at
-// an end, which is more than its jitter from there.
-pub spec fn turns_through(state: PotState, position: Int, setting: Setting) -> Bool {
-  approach = state.approach_to(setting) else return false
-  pot = state.pot
-  is_clockwise = approach.is_clockwise
-  at_least = if is_clockwise { position - pot.jitter } else { position + pot.jitter }
-  is_end = position == 0 or position == pot.max_position
-  is_short(pot, if is_end { position } else { at_least }, setting, not is_clockwise)
-    and if is_clockwise { at_least > approach.from } else { at_least < approach.from }
-}
-
-// The pot glides a tapered value, and hasn't met it yet.
-pub spec fn is_gliding_by_place(state: PotState, setting: Setting) -> Bool {
-  state.pot.takeover is :glide
-    and setting.parameter.taper is not :linear
-    and state.aim(setting) != setting.level
-}
-
-// Since its last reading the bank has changed, or something else has changed its value.
-pub spec fn is_at_rest(state: PotState, level: Int?) -> Bool {
-  heading = state.heading else return true
-  level != heading.level
-}
-
-// Where a pot was left, if it's at rest and its marker hasn't moved since.
-pub spec fn left_at(state: PotState, level: Int?) -> Position? {
-  heading = state.heading else return state.left_at
-  if level == heading.level { none } else { state.reading }
-}
-
-// The pot is out of step, and this could be jitter about both its last reading and where it was
-// left.
-pub spec fn is_as_left(state: PotState, position: Int, setting: Setting) -> Bool {
-  state.aim(setting) != setting.level
-    and left_at(state, setting.level) is some(left)
-    and (position - left).abs() <= state.pot.jitter
-    and state.reading is some(last)
-    and (position - last).abs() <= state.pot.jitter
 }
 
 // A click is slow if it's the first, comes long after the last or before it, or goes the other way.
