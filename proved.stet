@@ -1,4 +1,7 @@
 // Laws about several calls. Each is a function that makes the calls, and is only here to be proved.
+// The helpers of the laws about pots are in the two parts.
+
+part proofs/noise, proofs/pickup
 
 import ./knobs { Change, Hint, Panel, Position }
 import ./src/dial { Dial, DialState }
@@ -34,22 +37,9 @@ pub fn clicks_follow_the_shaft(detents: Detents, start: u8, motions: [Motion]) -
   true
 }
 
-// What can happen around a pot that nobody touches. A reading that's outside its jitter is skipped.
+// What can happen around a pot that nobody touches. In the next three laws, its noise stays in a
+// band from `low` to `high`, which is no wider than its jitter. Any other reading is skipped.
 pub type Event = reading(Position) | preset(Text, Int) | bank(Text)
-
-// The pot was last seen among the positions from `low` to `high`, which are within its jitter.
-spec fn rests_among(panel: Panel, knob: Str, low: Int, high: Int) -> Bool {
-  panel.pot(knob) is some(state)
-    and state.marker is some(position)
-    and low <= position <= high <= low + state.pot.jitter
-}
-
-// The pot is at rest, and hasn't read short of its value from outside these positions.
-spec fn is_still(panel: Panel, knob: Str, low: Int, high: Int) -> Bool {
-  state = panel.pot(knob) else return false
-  approach = state.approach else return state.heading is none
-  if approach.is_clockwise { low <= approach.from } else { approach.from <= high }
-}
 
 // After a new bank, a pot that nobody touches leaves every value alone, wherever it is.
 pub fn pot_rests_after_a_new_bank(
@@ -60,30 +50,11 @@ pub fn pot_rests_after_a_new_bank(
   high: Position,
   events: [Event],
 ) -> Bool {
-  proved require rests_among(panel, knob, low, high) and bank != panel.bank()
+  proved require is_marker_in_band(panel, knob, low, high) and bank != panel.bank()
   claim if succeeds { result }
 
   panel.select_bank(bank)
-  stays_at_rest(edit panel, knob, low, high, events)
-}
-
-fn stays_at_rest(edit panel: Panel, knob: Str, low: Int, high: Int, events: [Event]) -> Bool {
-  proved require rests_among(panel, knob, low, high) and is_still(panel, knob, low, high)
-  claim if succeeds { result }
-
-  for event in events {
-    invariant rests_among(panel, knob, low, high) and is_still(panel, knob, low, high)
-
-    match event {
-      :reading(position) => if low <= position <= high {
-        if panel.move_pot(knob, position) is not none { return false }
-      }
-      :preset(parameter, value) => panel.set(parameter, value)
-      :bank(bank) => panel.select_bank(bank)
-    }
-  }
-
-  true
+  ignores_all_noise(edit panel, knob, low, high, events)
 }
 
 // The same holds after a preset that changes the pot's value, whatever the pot did just before.
@@ -97,7 +68,7 @@ pub fn pot_rests_after_a_preset(
   high: Position,
   events: [Event],
 ) -> Bool {
-  proved require rests_among(panel, knob, low, high)
+  proved require is_marker_in_band(panel, knob, low, high)
     and low <= before <= high
     and low <= after <= high
   claim if succeeds { result }
@@ -106,20 +77,9 @@ pub fn pot_rests_after_a_preset(
   shown = panel.show(knob) else return true
   if shown.value == value { return true }
   panel.set(shown.parameter, value)
-  prove rests_among(panel, knob, low, high)
+  prove is_marker_in_band(panel, knob, low, high)
   if panel.move_pot(knob, after) is not none { return false }
-  stays_at_rest(edit panel, knob, low, high, events)
-}
-
-// The pot is at rest, and either its marker or the place where it was left is among its readings.
-spec fn was_left_among(panel: Panel, knob: Str, low: Int, high: Int) -> Bool {
-  panel.pot(knob) is some(state)
-    and is_still(panel, knob, low, high)
-    and high <= low + state.pot.jitter
-    and state.reading is some(reading)
-    and low <= reading <= high
-    and state.marker is some(marker)
-    and (low <= marker <= high or state.left_at is some(rest) and low <= rest <= high)
+  ignores_all_noise(edit panel, knob, low, high, events)
 }
 
 // However a pot was moved before its last reading, it leaves every value alone after a new bank,
@@ -139,75 +99,11 @@ pub fn pot_rests_after_any_turn(
 
   panel.move_pot(knob, last)
   panel.select_bank(bank)
-  stays_as_left(edit panel, knob, low, high, events)
+  ignores_noise_until_in_step(edit panel, knob, low, high, events)
 }
 
-fn stays_as_left(edit panel: Panel, knob: Str, low: Int, high: Int, events: [Event]) -> Bool {
-  proved require was_left_among(panel, knob, low, high)
-  claim if succeeds { result }
-
-  for event in events {
-    invariant was_left_among(panel, knob, low, high)
-
-    match event {
-      :reading(position) => if low <= position <= high {
-        if panel.show(knob)?.hint == :in_step { return true }
-        if not ignores(edit panel, knob, low, high, position) { return false }
-      }
-      :preset(parameter, value) => panel.set(parameter, value)
-      :bank(bank) => panel.select_bank(bank)
-    }
-  }
-
-  true
-}
-
-fn ignores(edit panel: Panel, knob: Str, low: Int, high: Int, position: Int) -> Bool {
-  proved require was_left_among(panel, knob, low, high) and low <= position <= high
-  proved require not panel.is_in_step(knob)
-  claim if succeeds { result and was_left_among(panel, knob, low, high) }
-
-  panel.move_pot(knob, position) is none
-}
-
-// A turn of a pickup pot toward its value, from a first reading.
+// A turn of a pickup pot toward its value, which begins when it reads `start`.
 pub data Turn { knob: Text, pot: Pot, setting: Setting, is_clockwise: Bool, start: Position }
-
-spec fn Turn.is_on(self, panel: Panel) -> Bool {
-  panel.pot(@knob)?.pot == @pot
-    and @pot.takeover is :pickup
-    and panel.setting_of(@knob) is some(current)
-    and identical(current, @setting)
-}
-
-fn Turn.hint(self) -> Hint {
-  if @is_clockwise { :turn_clockwise } else { :turn_counterclockwise }
-}
-
-// Going this way, the pot has such a position, and has passed the value when it gets there.
-fn Turn.is_past(self, position: Int, is_clockwise: Bool) -> Bool {
-  if not 0 <= position <= @pot.max_position { return false }
-  aim = points_at(@pot, position, @setting)
-  if is_clockwise { aim > @setting.level } else { aim < @setting.level }
-}
-
-fn Turn.starts_short(self) -> Bool { @is_past(@start, not @is_clockwise) }
-
-// The position is more than the jitter beyond the last one that hasn't passed the value.
-fn Turn.is_well_past(self, position: Position) -> Bool {
-  @is_past(
-    if @is_clockwise { position - @pot.jitter } else { position + @pot.jitter },
-    @is_clockwise,
-  )
-}
-
-// A value that's too close to the end for that is due there, unless the whole turn is tiny.
-fn Turn.is_due(self, position: Position) -> Bool {
-  @is_well_past(position)
-    or position == end_of(@pot, @is_clockwise)
-      and @is_past(position, @is_clockwise)
-      and (position - @start).abs() > 2 * @pot.jitter
-}
 
 // A pickup pot reads short of its value, and its hint points toward it. Whatever it read before or
 // reads next, it picks the value up by the time that's due. Until then, or until it runs out of
@@ -226,7 +122,7 @@ pub fn a_pot_picks_up_what_it_turns_through(
     invariant is_bound_to_pick_up(panel, turn)
 
     change = keep_turning(edit panel, turn, position)
-    hint = panel.show(turn.knob)?.hint
+    hint = shown_hint(panel, turn)
     if change is not none { return hint == :in_step }
     if turn.is_due(position) { return false }
     if position == end_of(turn.pot, turn.is_clockwise) { return true }
@@ -234,66 +130,6 @@ pub fn a_pot_picks_up_what_it_turns_through(
   }
 
   true
-}
-
-// Either the pot remembers the turn that it was asked for, or its marker can't get past the value
-// without picking it up.
-spec fn is_bound_to_pick_up(panel: Panel, turn: Turn) -> Bool {
-  if not turn.is_on(panel) or not turn.starts_short() { return false }
-  state = panel.pot(turn.knob) else return false
-  marker = state.marker else return false
-  if state.approach is some(approach) {
-    return approach.is_clockwise == turn.is_clockwise
-      and approach.level == turn.setting.level
-      and turn.progress(turn.start, approach.from) <= 0
-      and not turn.is_well_past(marker)
-  }
-
-  if turn.is_past(marker, turn.is_clockwise) { return false }
-  if state.heading is some(heading) and heading.level != turn.setting.level { return false }
-  if turn.progress(marker, end_of(turn.pot, turn.is_clockwise)) > turn.pot.jitter {
-    return turn.progress(marker, state.left_at else marker) <= 0
-  }
-
-  state.heading?.is_clockwise == turn.is_clockwise
-    or turn.progress(turn.start, marker) <= turn.pot.jitter
-}
-
-spec fn Turn.progress(self, from: Int, to: Int) -> Int {
-  if @is_clockwise { to - from } else { from - to }
-}
-
-fn is_asked_for(edit panel: Panel, turn: Turn) -> Bool {
-  proved require turn.is_on(panel) and turn.starts_short()
-  claim if succeeds and result { is_bound_to_pick_up(panel, turn) }
-
-  proof all_pointing_keeps_order(turn.pot, turn.setting)
-  change = panel.move_pot(turn.knob, turn.start)
-  prove if change is not none { panel.is_in_step(turn.knob) }
-  panel.show(turn.knob)?.hint == turn.hint()
-}
-
-fn keep_turning(edit panel: Panel, turn: Turn, position: Position) -> Change? {
-  proved require is_bound_to_pick_up(panel, turn)
-  claim if succeeds and result is not none { panel.is_in_step(turn.knob) }
-
-  claim if succeeds and result is none { not turn.is_due(position) }
-  claim if succeeds and result is none and position != end_of(turn.pot, turn.is_clockwise) {
-    is_bound_to_pick_up(panel, turn)
-  }
-
-  proof all_pointing_keeps_order(turn.pot, turn.setting)
-  panel.move_pot(turn.knob, position)
-}
-
-proof fn all_pointing_keeps_order(pot: Pot, setting: Setting) {
-  claim every a: Position {
-    every b: Position {
-      if a <= b <= pot.max_position { points_at(pot, a, setting) <= points_at(pot, b, setting) }
-    }
-  } by {
-    pointing_keeps_order(pot, a, b, setting)
-  }
 }
 
 // On any taper and with any notches, a later position never gives a lower value, and the two ends
