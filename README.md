@@ -1,7 +1,14 @@
 # knobs
-A Stet package that turns circular drags, noisy encoder clicks and physical knob positions into parameter changes, with acceleration, notches, tapers, pickup and a fine mode. You pass in readings and times, and get back values, rings of lights and hints. It reads no clock and no device.
+This Stet package is for programs that are controlled by knobs, such as a synthesizer or a mixer. It turns circular drags, noisy encoder clicks and physical knob positions into parameter changes. It rejects contact bounce, speeds up fast turns, and keeps a value from jumping when its knob points somewhere else. It reads no clock and no device: you pass in readings and times, and get back values, rings of lights and hints about which way to turn.
 
-Add it with `stet add DIR local/knobs`, where DIR is this folder.
+## Getting started
+Add the package with `stet add DIR local/knobs`, where DIR is this folder.
+
+1. Make a `Panel` from your parameters, knobs and banks. A *bank* says which knob controls which parameter.
+2. Pass each input to the panel, which returns the change that it made, if any.
+3. Call `show` to find out what to draw for a knob.
+
+This program has a *pot*, which is a knob or a fader with two ends, and an *encoder*, which turns without end and clicks as it goes.
 
 ```stet
 import local/knobs { Bank, Encoder, Knob, Panel, Parameter, Pot, Signals }
@@ -33,6 +40,7 @@ fn main() {
   }
 }
 ```
+It prints this:
 ```
 80 turn_clockwise
 80 turn_clockwise
@@ -54,6 +62,8 @@ Values are whole numbers within ±10¹², in a unit of your choice, such as tent
 | `notch_width` | a 25th of the steps | The extra travel that a notch takes up on a pot or a dial, in steps. |
 | `ring` | `:bar` | Or `:dot`, or `:bar_from(value)` for a bar that grows both ways. |
 | `taper` | `:linear` | Or `:logarithmic`, or `:points([(place, value), …])`. |
+
+A notch takes its travel from the other values, so it can put some of them out of a coarse pot's reach. On a pot and a parameter that both run from 0 to 127, a notch at 64 takes positions 62 to 66, and no position gives 13, 40, 87 or 114. With a `notch_width` of 0, that pot reaches every value.
 
 ## Tapers
 A taper says what value lies at each *place* along a knob, from 0 to 1. Values, presets, notches and changes stay in the parameter's own units.
@@ -105,11 +115,15 @@ A glide can take a value to its end before they meet. With a MIDI pot at 0 and a
 
 Any value that's `set` is a preset, so a late echo of an earlier change makes a pickup pot let go. If your host sends the panel's own changes back, leave those echoes out.
 
-**Jitter.** A pot has a marker, which follows its readings but ignores one that's within `jitter` of it, unless that continues its last turn. Hints, and whether it has reached or crossed a value, go by the marker. After a new bank, or once a reading finds that something else has changed its value, it's at rest and ignores them all, even at an end. If it's out of step, it also ignores jitter about the reading that it was left at.
+**Jitter.** If a pot's readings wander while nobody touches it, set its `jitter` to the widest gap between two of them. One that wanders from 500 to 504 needs a `jitter` of 4. With the default of 0, every new position counts as a turn. Once you've set it, you'll see this:
+- A pot has to move by more than `jitter` to start a turn, or to turn back. After that every position counts, so a steady turn keeps its full resolution and reaches the ends.
+- After a new bank, or once a reading finds that something else has changed its value, a pot is *at rest*. It then ignores noise, even at an end. NOTES.md lists the few cases in which noise can still move a value.
+- A pickup can come a little late. Say that a pickup pot reads short of the value, and its hint points toward it. Unless the bank or the value changes, it picks the value up by the time that it reads more than `jitter` past it, and the hint doesn't point back before then.
+- For a value that's within `jitter` of an end, the pot may have to back off and be turned to the end again.
 
-That can delay a pickup. Say that a pickup pot reads short of the value, and its hint points toward it. Unless the bank or the value changes, it picks the value up by the time that it reads more than `jitter` past it, and the hint doesn't point back before then. For a value that's within `jitter` of an end, the pot may have to back off and be turned to the end again.
+The position that the panel takes a pot to be at is its *marker*, which is within `jitter` of its last reading. Hints, `knob_fraction`, and whether the pot has reached or crossed a value go by the marker. Noise is measured from there too, and for a pot that's at rest and out of step, also from the reading that it was left at.
 
-Pass in each pot's position at start-up if you can, since its first reading only says where it is. A half-cycle encoder rests in two ways, so `feed` it its pins at start-up, or give them as `at_rest`. Otherwise its first click can be lost, or go the wrong way. Poll an encoder fast enough to see every change, since a click in which both signals change at once is dropped.
+**Starting up.** Pass in each pot's position at start-up if you can, since its first reading only says where it is. A half-cycle encoder rests in two ways, so `feed` it its pins at start-up, or give them as `at_rest`. Otherwise its first click can be lost, or go the wrong way. Poll an encoder fast enough to see every change, since a click in which both signals change at once is dropped.
 
 ## Fine mode
 Fine mode lets a hand home in on a value, as when Shift is held. It covers the whole panel, starts off, and stays as it is through a new bank or a release.
@@ -141,7 +155,7 @@ You can switch at any time, and no value changes. A drag goes on from where it h
 An unknown name, a declaration that doesn't fit together or an input that's out of range fails with a `Problem`, and changes nothing. An option that's outside its type, such as a `step` or `max_position` of 0, a `slow` that's less than `fast`, or a negative `lights`, is a compile error or a panic in your own code, so check any that come from a file.
 
 ## What's proved
-Each of these holds on every taper, with fine mode on or off.
+The compiler proves each of these for every input, on every taper, with fine mode on or off.
 
 **Values and banks**
 - A value is always within its range, and on a step.
@@ -180,17 +194,13 @@ Noise can still move a value in other cases, which NOTES.md lists.
 - In either mode, a click that's passed to `turn` takes a bounded value at least as far if it comes sooner after the last. The exception is one that starts on a notch, which may hold it.
 
 ## What's only tested
-- Which declarations are accepted, and which `Problem` a refusal gives.
-- Reading degrees as an angle, and which value a pot points at between its ends. The proofs above take both as given.
-- That a taper has the shape that was declared: how close it is to the logarithm, its points, its ties, and where its notches lie.
-- That `drag` hands a dial its mode, and remembers how far it has been turned from one move to the next. Coming back and moving a tenth as far are proved of the dial alone, and rely on that.
-- How far a dial moves its value, and that it comes back after several moves or in the middle of a drag.
-- The speed of a glide, and that a jump pot leaps.
-- Which small moves count as a turn while a pot isn't at rest.
-- That a pickup which noise could explain comes no sooner than it has to, and which shorter turns pick a value up at an end.
-- That a preset, like a new bank, keeps noise from finishing a pot's last turn.
-- The acceleration curve, how far a fast click goes on a taper, several clicks at once, stopping at a notch, `notch_hold`, and the default widths and speeds.
-- That a fine click is a tenth of the size, how fine clicks compare on a wheel or a parameter that wraps, and that a pot ignores fine mode.
-- Rings, fractions, and which way a hint points.
+- **Declarations and inputs.** Tests check which declarations are accepted, and which `Problem` a refusal gives. They also check how degrees are read as an angle, and which value a pot points at between its ends. The proofs above take those two as given.
+- **Tapers.** Tests check that a taper has the shape that was declared: how close it is to the logarithm, its points, its ties, and where its notches lie.
+- **Dials.** Tests check how far a dial moves its value, and that it comes back after several moves or in the middle of a drag. They also check that `drag` hands a dial its mode, and remembers how far it has been turned from one move to the next. Coming back and moving a tenth as far are proved of the dial alone, and rely on that.
+- **Takeover.** Tests check the speed of a glide, and that a jump pot leaps. They check that a pickup which noise could explain comes no sooner than it has to, and which shorter turns pick a value up at an end.
+- **Jitter.** Tests check which small moves count as a turn while a pot isn't at rest, and that a preset, like a new bank, keeps noise from finishing a pot's last turn.
+- **Fast clicks and notches.** Tests check the acceleration curve, how far a fast click goes on a taper, several clicks at once, stopping at a notch, `notch_hold`, and the default widths and speeds.
+- **Fine mode.** Tests check that a fine click is a tenth of the size, how fine clicks compare on a wheel or a parameter that wraps, and that a pot ignores fine mode.
+- **Indicators.** Tests check rings, fractions, and which way a hint points.
 
 The tests are examples, generated inputs, and a model that runs whole sessions with fast clicks, bounce, jitter, each takeover, wide notches, drags and switches of fine mode. A second model works out tapers by points in exact fractions.
