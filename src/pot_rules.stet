@@ -3,7 +3,7 @@
 
 import ./board { Change }
 import ./pointing { points_at }
-import ./pot { Position, PotState }
+import ./pot { Approach, Position, PotState }
 import ./rules
 import ./setting { Setting }
 
@@ -80,7 +80,7 @@ spec fn PotMove.tracks_approach(self) -> Bool {
   approach = @now.approach else return true
   setting = @after else return false
   is_clockwise = approach.is_clockwise
-  goes_on = @was.approach_to(setting)?.is_clockwise == is_clockwise
+  goes_on = @approach_to(setting)?.is_clockwise == is_clockwise
   begins = @now.marker is some(marker)
     and @is_short(marker, setting, is_clockwise)
     and @is_short(@position, setting, is_clockwise)
@@ -97,13 +97,19 @@ spec fn PotMove.reaches(self, setting: Setting) -> Bool {
 // The pot read short of this value, and is now past it by more than its jitter. Or it's past it at
 // an end, which is more than its jitter from there.
 spec fn PotMove.turns_through(self, setting: Setting) -> Bool {
-  approach = @was.approach_to(setting) else return false
+  approach = @approach_to(setting) else return false
   pot = @was.pot
   is_clockwise = approach.is_clockwise
   at_least = if is_clockwise { @position - pot.jitter } else { @position + pot.jitter }
   is_end = @position == 0 or @position == pot.max_position
   @is_past(if is_end { @position } else { at_least }, setting, is_clockwise)
     and if is_clockwise { at_least > approach.from } else { at_least < approach.from }
+}
+
+// The approach that the pot had begun, if it was to this value.
+spec fn PotMove.approach_to(self, setting: Setting) -> Approach? {
+  approach = try @was.approach
+  if approach.level == setting.level { approach } else { none }
 }
 
 // Going this way, the pot has such a position, and hasn't got to the value there.
