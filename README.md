@@ -116,7 +116,7 @@ A glide can take a value to its end before they meet. With a MIDI pot at 0 and a
 Any value that's `set` is a preset, so a late echo of an earlier change makes a pickup pot let go. If your host sends the panel's own changes back, leave those echoes out.
 
 **Jitter.** If a pot's readings wander while nobody touches it, set its `jitter` to the widest gap between two of them. One that wanders from 500 to 504 needs a `jitter` of 4. With the default of 0, every new position counts as a turn. Once you've set it, you'll see this:
-- A pot has to move by more than `jitter` to start a turn, or to turn back. After that every position counts, so a steady turn keeps its full resolution and reaches the ends.
+- A pot usually has to move by more than `jitter` to start a turn, or to turn back. After that every position counts, so a steady turn keeps its full resolution and reaches the ends.
 - After a new bank, or once a reading finds that something else has changed its value, a pot is *at rest*. It then ignores noise, even at an end. NOTES.md lists the few cases in which noise can still move a value.
 - A pickup can come a little late. Say that a pickup pot reads short of the value, and its hint points toward it. Unless the bank or the value changes, it picks the value up by the time that it reads more than `jitter` past it, and the hint doesn't point back before then.
 - For a value that's within `jitter` of an end, the pot may have to back off and be turned to the end again.
